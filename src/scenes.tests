@@ -1,0 +1,21 @@
+// Steps for the tests that run the real server on a simulated network, disk and clock.
+import json
+import server/scenarios { TestClient, anonymous, as_user }
+import ./main
+
+pub fn with_server(scene: fn()) { scenarios.run(main.main, scene) }
+
+pub fn sign_up(name: Str) -> TestClient {
+  as_user(name).with_login(anonymous().post("/join", "name={name}&password={name}+password", :form))
+}
+
+pub fn log_in(name: Str) -> TestClient {
+  as_user(name)
+    .with_login(anonymous().post("/login", "name={name}&password={name}+password", :form))
+}
+
+// Returns the new contest's path.
+pub fn start_contest(host: TestClient, nights: Int, name: Str = "March") -> Text {
+  created = host.post("/contests", json.object().put("name", name).put("nights", nights).finish())
+  "/contests/{created.text_at("id")}"
+}
