@@ -1,5 +1,5 @@
 // Textbook plans, for the other tests.
-import ./trials { Setup }
+import ./trials { Measurement, Setup, trials_per_night }
 
 pub fn setup(signs: Str) -> Setup { Setup.read(signs) else panic("that isn't a setup") }
 
@@ -12,3 +12,12 @@ pub const screening = "---+++- +----++ -+--+-+ ++-+--- --++--+ +-+-+-- -++--+- +
 pub const foldover = "+++---+ -++++-- +-++-+- --+-+++ ++--++- -+-+-++ +--++-+ -------"
 
 pub const one_at_a_time = "------- +------ -+----- --+---- ---+--- ----+-- -----+- ------+"
+
+// Runs the plan, eight trials to a night, on a machine whose roughness is given by setup and slot.
+pub fn measured(plan: Str, roughness: fn(Setup, Int) -> Int) -> List<Measurement> {
+  planned = setups(plan)
+  List.filled_by(planned.size, at => {
+    slot = at % trials_per_night + 1
+    Measurement { slot, setup: planned[at], roughness: roughness(planned[at], slot) }
+  })
+}
