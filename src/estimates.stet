@@ -1,4 +1,5 @@
 // What a set of measurements says about one effect.
+import json { Json }
 import ./effects { Effect, all_effects, are_inseparable, sign }
 import ./trials { Measurement }
 
@@ -10,6 +11,11 @@ pub data Estimate {
   change: Tenths?,
   high_ran_later_by: Tenths?,
   partly_tangled_with: List<Effect>,
+}
+
+pub Estimate is Json {
+  writes_null = true
+  change as "change_nm"
 }
 
 pub fn estimate(effect: Effect, measurements: [Measurement]) -> Estimate {

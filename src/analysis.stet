@@ -1,0 +1,131 @@
+// A team's estimates, and the warnings about what its plan has tangled together.
+import json { Json }
+import ./effects { Effect, all_effects, are_inseparable, identical_or_opposite }
+import ./estimates { Estimate, estimate, is_difference_of_means }
+import ./trials { Measurement, Setup }
+
+pub type WarningKind = inseparable | never_varied | partly_tangled | warm_up
+pub data Warning { kind: WarningKind, effects: List<Effect>, message: Text }
+
+pub data Analysis is Json { estimates: List<Estimate>, warnings: List<Warning> }
+
+pub fn analyze(measurements: [Measurement]) -> Analysis uses nothing {
+  claim result.is_true_to(measurements)
+
+  estimates = all_effects.map(effect => estimate(effect, measurements))
+  warnings = inseparable_groups(measurements.map(trial => trial.setup)) + cautions(estimates)
+  Analysis { estimates, warnings }
+}
+
+// Every effect is estimated from these measurements, and just the right pairs are called
+// inseparable.
+pub spec fn Analysis.is_true_to(self, measurements: [Measurement]) -> Bool {
+  setups = measurements.map(trial => trial.setup)
+  @estimates.size == all_effects.size
+    and (every at, found in @estimates {
+      found.effect == all_effects[at]
+        and is_difference_of_means(found.change, found.effect, measurements)
+    })
+    and (every a in all_effects {
+      every b in all_effects {
+        if a != b {
+          calls_inseparable(@warnings, a, b) == identical_or_opposite(a, b, setups)
+        }
+      }
+    })
+}
+
+spec fn calls_inseparable(warnings: [Warning], a: Effect, b: Effect) -> Bool {
+  any warning in warnings {
+    warning.kind is :inseparable and warning.effects.has(a) and warning.effects.has(b)
+  }
+}
+
+fn inseparable_groups(setups: [Setup]) -> List<Warning> {
+  claim every a in all_effects {
+    every b in all_effects {
+      if a != b {
+        calls_inseparable(result, a, b) == identical_or_opposite(a, b, setups)
+      }
+    }
+  }
+
+  var warnings = List<Warning>()
+  for done, effect in all_effects {
+    invariant every warning in warnings { is_one_group(warning.effects, setups) }
+    invariant every a in all_effects[..done] {
+      every b in all_effects {
+        if a != b and identical_or_opposite(a, b, setups) { calls_inseparable(warnings, a, b) }
+      }
+    }
+
+    group = group_of(effect, setups)
+    if group.size > 1 {
+      warnings.push_unique(Warning {
+        kind: :inseparable,
+        effects: group,
+        message: describe(group, setups),
+      })
+    }
+  }
+
+  warnings
+}
+
+fn group_of(effect: Effect, setups: [Setup]) -> List<Effect> {
+  claim is_one_group(result, setups)
+  claim if all_effects.has(effect) { result.has(effect) }
+  claim every other in all_effects {
+    if identical_or_opposite(effect, other, setups) { result.has(other) }
+  }
+
+  all_effects.filter(other => are_inseparable(effect, other, setups))
+}
+
+spec fn is_one_group(group: [Effect], setups: [Setup]) -> Bool {
+  every a in group {
+    every b in group { identical_or_opposite(a, b, setups) }
+  }
+}
+
+// Writes the group as an alias chain, with a minus sign for each pattern that's opposite to the
+// first.
+fn describe(group: [Effect], setups: [Setup]) -> Text {
+  chain = group.map(effect => {
+    is_opposite = setups.any(setup => effect.is_high(setup) != group[0].is_high(setup))
+    if is_opposite { "-{effect}" } else { "{effect}" }
+  })
+
+  "These trials can't tell these apart: {chain.join(" = ")}."
+}
+
+fn cautions(estimates: [Estimate]) -> List<Warning> {
+  claim every warning in result { warning.kind is not :inseparable }
+
+  possible = [
+    Warning {
+      kind: :never_varied,
+      effects: effects_where(estimates, found => found.change is none),
+      message: "These weren't tried both high and low, so they have no estimate.",
+    },
+    Warning {
+      kind: :partly_tangled,
+      effects: effects_where(estimates, found => not found.partly_tangled_with.is_empty()),
+      message: "The plan is unbalanced, so each of these estimates takes in part of other effects.",
+    },
+    Warning {
+      kind: :warm_up,
+      effects: effects_where(
+        estimates,
+        found => found.high_ran_later_by is some(slots) and slots.abs() >= 1.0,
+      ),
+      message: "The highs of these ran earlier or later in the night than their lows, so their "
+        + "estimates take in the machine's warm-up.",
+    },
+  ]
+  possible.filter(warning => not warning.effects.is_empty())
+}
+
+fn effects_where(estimates: [Estimate], applies: fn(Estimate) -> Bool) -> List<Effect> {
+  estimates.filter(applies).map(found => found.effect)
+}

@@ -1,0 +1,43 @@
+import ./designs { foldover, measured, one_at_a_time, screening }
+
+fn warnings(plan: Str, kind: WarningKind) -> List<Warning> {
+  analyze(measured(plan, (_, _) => 400)).warnings.filter(warning => warning.kind == kind)
+}
+
+fn warned_settings(plan: Str, kind: WarningKind) -> List<Text> {
+  warned = warnings(plan, kind).flat_map(warning => warning.effects)
+  warned.filter(effect => effect is :main(_)).map(effect => "{effect}")
+}
+
+test "the screening plan tangles the 28 effects into seven groups of four" {
+  expect warnings(screening, :inseparable).map(warning => warning.effects.size) == [4; 7]
+  expect warnings(screening, each(WarningKind.never_varied, :partly_tangled)).is_empty()
+}
+
+test "a warning marks the patterns that are opposite" {
+  expect warnings(foldover, :inseparable)[0].message
+    == "These trials can't tell these apart: wheel_speed = -work_speed*depth_of_cut"
+      + " = -feed_rate*coolant_flow = -dress_lead*spark_out."
+}
+
+test "with one trial or none, nothing varies and everything is inseparable" {
+  plan = each("", "+-+-+-+", "+-+-+-+ +-+-+-+")
+  expect warnings(plan, each(WarningKind.inseparable, :never_varied)) is [only]
+    and only.effects == all_effects
+}
+
+test "one setting at a time leaves nothing inseparable, and still gets a warning" {
+  expect warnings(one_at_a_time, :inseparable).is_empty()
+  expect warned_settings(one_at_a_time, :partly_tangled).size == 7
+}
+
+test "the standard order tangles three settings with the warm-up, and its foldover frees them" {
+  expect warned_settings(screening, :warm_up) == ["wheel_speed", "work_speed", "feed_rate"]
+  expect warned_settings(foldover, :warm_up) == ["wheel_speed", "work_speed", "feed_rate"]
+  expect warned_settings("{screening} {foldover}", :warm_up).is_empty()
+}
+
+test "no effect is in two groups" (measurements: List<Measurement>) {
+  groups = analyze(measurements).warnings.filter(warning => warning.kind is :inseparable)
+  expect all_effects.all(effect => groups.count(group => group.effects.has(effect)) <= 1)
+}
