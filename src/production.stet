@@ -1,0 +1,73 @@
+// The production day, on which each team's chosen setup is scored.
+import random { Rng }
+import ./grinder { Grinder, scatter }
+import ./trials { Setup, Slot, all_setups, trials_per_night }
+
+pub const rings_per_day = 2_000
+const rings_per_trial = 25
+const ring_spread = 40
+
+type Scatter = Int where -3 * ring_spread <= it <= 3 * ring_spread
+
+// Every team grinds the same rings, so that luck can't decide between them.
+data Ring { warmth: Slot, scatter: Scatter }
+
+// A ring that comes out rougher than `limit` is a reject.
+pub type Day {
+  grinder: Grinder,
+  rings: List<Ring>,
+  pub readonly best: Setup,
+  pub readonly limit: Int,
+}
+
+// The limit is set so that the best setup rejects about one ring in fifty.
+pub fn Day.new(take grinder: Grinder, edit rng: Rng) -> Day {
+  best = all_setups().min_by(setup => grinder.roughness(setup, 1)) else panic("there are setups")
+  limit = grinder.roughness(best, trials_per_night) + 2 * ring_spread
+
+  // The machine warms up as it does at night, and then stays warm.
+  rings = List.filled_by(rings_per_day, at => Ring {
+    warmth: min(at / rings_per_trial + 1, trials_per_night),
+    scatter: scatter(edit rng, ring_spread),
+  })
+
+  Day { grinder, rings, best, limit }
+}
+
+pub fn Day.rejects(self, setup: Setup) -> Int {
+  @rings.count(ring => @grinder.roughness(setup, ring.warmth) + ring.scatter > @limit)
+}
+
+// A setup that's smoother in the trials never has more rejects in production.
+pub proof fn smoother_never_scores_worse(day: Day, smoother: Setup, rougher: Setup, slot: Slot) {
+  require day.grinder.roughness(smoother, slot) <= day.grinder.roughness(rougher, slot)
+  claim day.rejects(smoother) <= day.rejects(rougher)
+}
+
+pub data Entry { team: Text, setup: Setup }
+pub data Standing { place: Int, team: Text, setup: Setup, rejects: Int }
+
+// Teams that tie share a place.
+pub fn Day.standings(self, entries: [Entry]) -> List<Standing> {
+  claim result.size == entries.size
+  claim every entry in entries {
+    any standing in result {
+      standing.team == entry.team and standing.setup == entry.setup
+    }
+  }
+
+  claim every standing in result { standing.rejects == @rejects(standing.setup) }
+  claim every standing in result {
+    standing.place == 1 + entries.count(rival => @rejects(rival.setup) < standing.rejects)
+  }
+
+  scores = entries.map(entry => @rejects(entry.setup))
+  standings = List.filled_by(entries.size, at => Standing {
+    place: 1 + scores.count(score => score < scores[at]),
+    team: entries[at].team,
+    setup: entries[at].setup,
+    rejects: scores[at],
+  })
+
+  standings.sorted_by(standing => standing.place)
+}
