@@ -8,3 +8,5 @@ pub type Name = Text
   where not it.is_blank() and it.char_count() <= 80, "must have 1 to 80 characters"
 
 pub data Contest { name: Name, host_id: Text, nights: Night }
+
+pub data Team { name: Name }

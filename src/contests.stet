@@ -1,21 +1,82 @@
-// The routes for starting a contest.
+// The routes for starting a contest, entering it and seeing how far it has got.
 import codec
+import error
 import json { Json }
 import server/http { Created, Reply, Request, Response, SignedIn }
 import server/verbs { Verbs }
-import ./contest { Contest, Name, Night }
-import ./state { database }
+import ./access
+import ./contest { Contest, Name, Night, Team }
+import ./state { State, database }
+import ./trials { Setting, trials_per_night }
 
-pub fn add_routes(edit router: http.Router<Text>) { router.write("POST /contests", create) }
+pub fn add_routes(edit router: http.Router<Text>) {
+  router.write("POST /contests", create)
+  router.read("GET /contests", list)
+  router.read("GET /contests/:id", show)
+  router.write("POST /contests/:id/teams", enter)
+}
+
+data ContestView {
+  id: Text,
+  name: Text,
+  nights: Int,
+  trials_per_night: Int,
+  settings: List<Setting>,
+  teams: List<Text>,
+}
+
+ContestView is Json { writes_null = true }
+
+fn view(state: State, id: Str, contest: Contest) -> ContestView {
+  ContestView {
+    id,
+    name: contest.name,
+    nights: contest.nights,
+    trials_per_night,
+    settings: Setting.all,
+    teams: state.teams.all().under(id).values().map(team => "{team.name}").sorted(),
+  }
+}
 
 data NewContest is Json { name: Name, nights: Night = 30 }
-data ContestView is Json { id: Text, name: Text, nights: Int }
 
 fn create(caller: SignedIn<Text>, request: Request, new: NewContest) -> Response {
   // The id is the invitation, so it mustn't be guessable.
   id = codec.hex(Random.bytes(16))
   database.write(request, caller, (state, tx) => {
-    state.contests.insert(id, Contest { name: new.name, host_id: tx.user_id, nights: new.nights })
-    Created(ContestView { id, name: new.name, nights: new.nights }).respond()
+    contest = Contest { name: new.name, host_id: tx.user_id, nights: new.nights }
+    state.contests.insert(id, contest)
+    Created(view(state, id, contest)).respond()
+  })
+}
+
+data Listed { id: Text, name: Text }
+data ContestList is Json { contests: List<Listed> }
+
+fn list(caller: SignedIn<Text>, request: Request) -> ContestList {
+  database.read(request, state => {
+    viewer = access.viewer_for(caller)
+    listed =
+      viewer.contest_ids(state).map(id => Listed { id, name: viewer.contest(state, id).name })
+    ContestList { contests: listed.sorted_by(contest => contest.name[..]) }
+  })
+}
+
+fn show(caller: SignedIn<Text>, request: Request, id: Str) -> ContestView {
+  database.read(request, state => view(state, id, access.viewer_for(caller).contest(state, id)))
+}
+
+data NewTeam is Json { name: Name }
+
+fn enter(caller: SignedIn<Text>, request: Request, id: Str, new: NewTeam) -> Response {
+  database.write(request, caller, (state, tx) => {
+    contest = access.writer_for(tx).contest_to_enter(state, id)
+    team = Team { name: new.name }
+    if state.teams.has_conflict((id, tx.user_id), team) {
+      fail error.conflict("Another team has that name.", code: "name_taken")
+    }
+
+    state.teams.insert((id, tx.user_id), team)
+    Created(view(state, id, contest)).respond()
   })
 }

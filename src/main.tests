@@ -1,4 +1,5 @@
 // Tests of the whole server, which find each route by themselves.
+import json
 import server/access_test { Customer }
 import server/request_search
 import server/scenarios
@@ -6,13 +7,16 @@ import ./scenes { log_in, sign_up, start_contest, with_server }
 
 fn set_up_customer(name: Str) -> Customer {
   (owner, spare) = (sign_up(name), log_in(name))
-  _ = start_contest(owner, nights: 2, name: name)
+  contest = start_contest(owner, nights: 2, name: name)
+  expect owner.post("{contest}/teams", json.object().put("name", name).finish()).status() == 201
   Customer { people: [owner], leavers: [(spare, spare.new_request("POST", "/logout", ""))] }
 }
 
 test "each route keeps customers apart" with scenarios {
   set_time_limit(5m)
-  access_test.run(with_server, set_up_customer)
+
+  // A contest's id is its invitation, so it lets anyone enter.
+  access_test.run(with_server, set_up_customer, [:shared_input("POST /contests/:id/teams", "id")])
 }
 
 test "no sequence of requests breaks a rule" (seed: request_search.Seed) with scenarios {

@@ -19,3 +19,9 @@ pub fn start_contest(host: TestClient, nights: Int, name: Str = "March") -> Text
   created = host.post("/contests", json.object().put("name", name).put("nights", nights).finish())
   "/contests/{created.text_at("id")}"
 }
+
+pub fn new_team(contest: Str, name: Str) -> TestClient {
+  team = sign_up(name)
+  expect team.post("{contest}/teams", json.object().put("name", name).finish()).status() == 201
+  team
+}

@@ -1,9 +1,12 @@
 // The stored data, and the rules that every change to it follows.
+import unicode
 import server/saved_state { Tx }
 import server/store
-import ./contest { Contest }
+import ./contest { Contest, Team }
 
 const max_contests_per_host = 1_000
+const max_entries_per_account = 1_000
+const max_teams_per_contest = 100
 
 pub data ContestIndexes { host: store.Index<Text> }
 
@@ -11,8 +14,20 @@ pub ContestIndexes is store.Indexes<Text, Contest> {
   fn add_keys(edit self, _id: Text, contest: Contest) { @host.add(contest.host_id) }
 }
 
+pub data TeamIndexes { account: store.Index<Text>, name: store.Index<(Text, Text)> }
+
+pub TeamIndexes is store.Indexes<(Text, Text), Team> {
+  fn add_keys(edit self, key: (Text, Text), team: Team) {
+    (contest_id, account_id) = key
+    @account.add(account_id)
+    @name.add_unique((contest_id, unicode.name_key(team.name)))
+  }
+}
+
+// Every key begins with a contest's id. A team's rows have its account's id next.
 pub type State {
   pub contests: store.Table<Text, Contest, store.InMemory, ContestIndexes> = store.Table(),
+  pub teams: store.Table<(Text, Text), Team, store.InMemory, TeamIndexes> = store.Table(),
 }
 
 pub State is store.Tables
@@ -22,13 +37,26 @@ pub const database = saved_state.Database<State>.new()
 pub State is saved_state.Stored {
   keeps_members = true
 
-  fn rules(_before: State, after: State, edit tx: Tx) {
-    State { contests } = after  // A new table won't compile until it's listed here.
+  fn rules(before: State, after: State, edit tx: Tx) {
+    State { contests, teams } = after  // A new table won't compile until it's listed here.
 
     tx.guard_rule(
       "a host's contests are limited",
       contests.count_by(it => it.host, tx.user_id) <= max_contests_per_host,
       message: "You host too many contests.",
+    )
+    tx.guard_rule(
+      "an account's entries are limited",
+      teams.count_by(it => it.account, tx.user_id) <= max_entries_per_account,
+      message: "You've entered too many contests.",
+    )
+    tx.guard_rule(
+      "a contest's teams are limited",
+      teams.all_changes(
+        before.teams,
+        ((id, _), _, _) => teams.count_under(id) <= max_teams_per_contest,
+      ),
+      message: "This contest is full.",
     )
   }
 }

@@ -19,3 +19,20 @@ test "a host has at most 1,000 contests" {
   expect State {}.allows("host", state => state.add_contests(1_000))
   expect not State {}.allows("host", state => state.add_contests(1_001))
 }
+
+fn State.add_team(edit self, id: Str, account_id: Str) {
+  @teams.put((id, account_id), Team { name: account_id })
+}
+
+test "an account enters at most 1,000 contests" {
+  count = each(1_000, 1_001)
+  is_allowed = State {}.allows("red", state => for id in 0..count { state.add_team("{id}", "red") })
+  expect is_allowed == (count == 1_000)
+}
+
+test "a contest has at most 100 teams" {
+  var before = State {}
+  count = each(99, 100)
+  for number in 0..count { before.add_team("march", "{number}") }
+  expect before.allows("red", state => state.add_team("march", "red")) == (count == 99)
+}
