@@ -1,10 +1,11 @@
-// Who may do what. Handlers reach a contest only through these functions.
+// Who may do what. Handlers reach a contest, or a team's rows, only through these functions.
 import error
 import server/http
 import server/private_rows { Reader }
 import server/saved_state { Tx }
-import ./contest { Contest }
+import ./contest { Contest, Night }
 import ./state { State }
+import ./trials { Plan }
 
 // Who is asking.
 pub check Viewer { reader: Reader }
@@ -47,4 +48,18 @@ pub fn Viewer.contest_to_enter(self, state: State, id: Str) -> Contest {
   }
 
   error.found(state.contests.get(id))
+}
+
+pub fn Viewer.entered_contest(self, state: State, id: Str) -> Contest {
+  contest = @contest(state, id)
+  if not state.teams.has((id, @id())) {
+    fail error.forbidden("Enter the contest first.", code: "not_a_team")
+  }
+
+  contest
+}
+
+pub fn Viewer.plan(self, state: State, id: Str, night: Night) -> Plan? {
+  stored = try state.plans.get((id, @id(), night))
+  stored.read(@reader)
 }

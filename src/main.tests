@@ -3,12 +3,13 @@ import json
 import server/access_test { Customer }
 import server/request_search
 import server/scenarios
-import ./scenes { log_in, sign_up, start_contest, with_server }
+import ./scenes { log_in, sign_up, start_contest, submit, with_server }
 
 fn set_up_customer(name: Str) -> Customer {
   (owner, spare) = (sign_up(name), log_in(name))
   contest = start_contest(owner, nights: 2, name: name)
   expect owner.post("{contest}/teams", json.object().put("name", name).finish()).status() == 201
+  expect submit(owner, contest, 1, "------- +++++++").status() == 200
   Customer { people: [owner], leavers: [(spare, spare.new_request("POST", "/logout", ""))] }
 }
 

@@ -1,6 +1,6 @@
 // Steps for the tests that run the real server on a simulated network, disk and clock.
 import json
-import server/scenarios { TestClient, anonymous, as_user }
+import server/scenarios { Reply, TestClient, anonymous, as_user }
 import ./main
 
 pub fn with_server(scene: fn()) { scenarios.run(main.main, scene) }
@@ -24,4 +24,12 @@ pub fn new_team(contest: Str, name: Str) -> TestClient {
   team = sign_up(name)
   expect team.post("{contest}/teams", json.object().put("name", name).finish()).status() == 201
   team
+}
+
+pub fn plan_body(plan: Str) -> Text {
+  json.object().put("trials", plan.words().map(signs => "{signs}")).finish()
+}
+
+pub fn submit(team: TestClient, contest: Str, night: Int, plan: Str) -> Reply {
+  team.put("{contest}/nights/{night}/plan", plan_body(plan))
 }

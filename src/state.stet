@@ -1,8 +1,10 @@
 // The stored data, and the rules that every change to it follows.
 import unicode
+import server/private_rows { Private }
 import server/saved_state { Tx }
 import server/store
 import ./contest { Contest, Team }
+import ./trials { Plan }
 
 const max_contests_per_host = 1_000
 const max_entries_per_account = 1_000
@@ -24,10 +26,12 @@ pub TeamIndexes is store.Indexes<(Text, Text), Team> {
   }
 }
 
-// Every key begins with a contest's id. A team's rows have its account's id next.
+// Every key begins with a contest's id. A team's rows have its account's id next, and then
+// any night's number.
 pub type State {
   pub contests: store.Table<Text, Contest, store.InMemory, ContestIndexes> = store.Table(),
   pub teams: store.Table<(Text, Text), Team, store.InMemory, TeamIndexes> = store.Table(),
+  pub plans: store.Table<(Text, Text, Int), Private<Plan>> = store.Table(),
 }
 
 pub State is store.Tables
@@ -38,7 +42,14 @@ pub State is saved_state.Stored {
   keeps_members = true
 
   fn rules(before: State, after: State, edit tx: Tx) {
-    State { contests, teams } = after  // A new table won't compile until it's listed here.
+    State { contests, teams, plans } = after  // A new table won't compile until it's listed here.
+
+    own_plans = plans.all_changes(before.plans, ((id, team_id, _), _, plan) => {
+      team_id == tx.user_id and teams.has((id, team_id)) and (plan?.owner else team_id) == team_id
+    })
+
+    kept_own_plans = tx.keeps_rule("only a team changes its plans", own_plans)
+    proved require kept_own_plans
 
     tx.guard_rule(
       "a host's contests are limited",

@@ -1,5 +1,6 @@
 // These tests break each rule in `State.rules` on purpose. The routes never do, so nothing else
 // would notice if a rule were weakened or removed.
+import ./designs { setups }
 
 const march = Contest { name: "March", host_id: "host", nights: 2 }
 
@@ -35,4 +36,24 @@ test "a contest has at most 100 teams" {
   count = each(99, 100)
   for number in 0..count { before.add_team("march", "{number}") }
   expect before.allows("red", state => state.add_team("march", "red")) == (count == 99)
+}
+
+fn with_two_teams() -> State {
+  var state = State {}
+  state.contests.put("march", march)
+  for team_id in ["red", "blue"] { state.add_team("march", team_id) }
+  state
+}
+
+fn State.add_plan(edit self, team_id: Str, night: Int, owner: Str = "red") {
+  plan: Plan = setups("------- +++++++")
+  @plans.put(("march", team_id, night), Private(owner, plan))
+}
+
+test "only a team changes its plans" {
+  before = with_two_teams()
+  expect before.allows("red", state => state.add_plan("red", 1))
+  expect not before.allows("blue", state => state.add_plan("red", 1))
+  expect not before.allows("red", state => state.add_plan("red", 1, owner: "blue"))
+  expect not before.allows("host", state => state.add_plan("host", 1, owner: "host"))
 }

@@ -1,0 +1,39 @@
+// The routes by which a team says what the grinder is to do.
+import error
+import json { Json }
+import server/http { Request, Response, SignedIn }
+import server/private_rows { Private }
+import server/verbs { Verbs }
+import ./access
+import ./contest { Night }
+import ./state { database }
+import ./trials { Plan }
+
+pub fn add_routes(edit router: http.Router<Text>) {
+  router.write("PUT /contests/:id/nights/:night/plan", submit_plan)
+  router.read("GET /contests/:id/nights/:night/plan", show_plan)
+}
+
+data PlanBody is Json { trials: Plan }
+
+// A second plan replaces the first, so sending several gains a team nothing.
+fn submit_plan(
+  caller: SignedIn<Text>,
+  request: Request,
+  id: Str,
+  night: Night,
+  body: PlanBody,
+) -> Response {
+  database.write(request, caller, (state, tx) => {
+    contest = access.writer_for(tx).entered_contest(state, id)
+    if night > contest.nights { fail error.not_found("The contest has no such night.") }
+    state.plans.put((id, tx.user_id, night), Private(tx.user_id, body.trials))
+    http.json_of(200, body)
+  })
+}
+
+fn show_plan(caller: SignedIn<Text>, request: Request, id: Str, night: Night) -> PlanBody {
+  database.read(request, state => {
+    PlanBody { trials: error.found(access.viewer_for(caller).plan(state, id, night)) }
+  })
+}
