@@ -5,7 +5,7 @@ import server/private_rows { Reader }
 import server/saved_state { Tx }
 import ./contest { Contest, Night }
 import ./state { State }
-import ./trials { Plan }
+import ./trials { Measurement, Plan }
 
 // Who is asking.
 pub check Viewer { reader: Reader }
@@ -59,7 +59,21 @@ pub fn Viewer.entered_contest(self, state: State, id: Str) -> Contest {
   contest
 }
 
+pub fn Viewer.contest_to_run(self, state: State, id: Str) -> Contest {
+  contest = @contest(state, id)
+  if contest.host_id != @id() {
+    fail error.forbidden("Only the host runs the shifts.", code: "not_the_host")
+  }
+
+  contest
+}
+
 pub fn Viewer.plan(self, state: State, id: Str, night: Night) -> Plan? {
   stored = try state.plans.get((id, @id(), night))
+  stored.read(@reader)
+}
+
+pub fn Viewer.measurements(self, state: State, id: Str, night: Night) -> List<Measurement>? {
+  stored = try state.runs.get((id, @id(), night))
   stored.read(@reader)
 }

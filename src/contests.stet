@@ -6,6 +6,7 @@ import server/http { Created, Reply, Request, Response, SignedIn }
 import server/verbs { Verbs }
 import ./access
 import ./contest { Contest, Name, Night, Team }
+import ./shifts
 import ./state { State, database }
 import ./trials { Setting, trials_per_night }
 
@@ -20,6 +21,7 @@ data ContestView {
   id: Text,
   name: Text,
   nights: Int,
+  next_night: Night?,
   trials_per_night: Int,
   settings: List<Setting>,
   teams: List<Text>,
@@ -32,6 +34,7 @@ fn view(state: State, id: Str, contest: Contest) -> ContestView {
     id,
     name: contest.name,
     nights: contest.nights,
+    next_night: contest.next_night(),
     trials_per_night,
     settings: Setting.all,
     teams: state.teams.all().under(id).values().map(team => "{team.name}").sorted(),
@@ -46,6 +49,7 @@ fn create(caller: SignedIn<Text>, request: Request, new: NewContest) -> Response
   database.write(request, caller, (state, tx) => {
     contest = Contest { name: new.name, host_id: tx.user_id, nights: new.nights }
     state.contests.insert(id, contest)
+    shifts.install_grinder(edit state, id)
     Created(view(state, id, contest)).respond()
   })
 }

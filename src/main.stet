@@ -13,15 +13,24 @@ import ./access
 import ./accounts
 import ./contests
 import ./plans
+import ./reports
+import ./shifts
 import ./state { database }
 
-// A team's rows can only be read for that team.
-claim never uses private_rows.read_as except [access.viewer_for, access.writer_for]
+// A team's rows can only be read for that team, by the shift that runs them, or by the rules.
+claim never uses private_rows.read_as except [
+  access.viewer_for,
+  access.writer_for,
+  shifts.run_night,
+  state.State.rules,
+]
 
 fn add_routes(edit router: http.Router<Text>) {
   accounts.add_routes(edit router)
   contests.add_routes(edit router)
   plans.add_routes(edit router)
+  shifts.add_routes(edit router)
+  reports.add_routes(edit router)
   router.health("/healthz", () => true)
 }
 

@@ -9,7 +9,15 @@ fn set_up_customer(name: Str) -> Customer {
   (owner, spare) = (sign_up(name), log_in(name))
   contest = start_contest(owner, nights: 2, name: name)
   expect owner.post("{contest}/teams", json.object().put("name", name).finish()).status() == 201
-  expect submit(owner, contest, 1, "------- +++++++").status() == 200
+  for night in 1..=2 {
+    expect submit(owner, contest, night, "------- +++++++").status() == 200
+  }
+
+  expect owner.post("{contest}/nights/1/run", "").status() == 204
+  for page in ["plan", "report"] {
+    expect owner.get("{contest}/nights/1/{page}").status() == 200
+  }
+
   Customer { people: [owner], leavers: [(spare, spare.new_request("POST", "/logout", ""))] }
 }
 

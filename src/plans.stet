@@ -27,6 +27,10 @@ fn submit_plan(
   database.write(request, caller, (state, tx) => {
     contest = access.writer_for(tx).entered_contest(state, id)
     if night > contest.nights { fail error.not_found("The contest has no such night.") }
+    if night <= contest.nights_run {
+      fail error.conflict("That night has already run.", code: "night_has_run")
+    }
+
     state.plans.put((id, tx.user_id, night), Private(tx.user_id, body.trials))
     http.json_of(200, body)
   })

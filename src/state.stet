@@ -4,7 +4,8 @@ import server/private_rows { Private }
 import server/saved_state { Tx }
 import server/store
 import ./contest { Contest, Team }
-import ./trials { Plan }
+import ./grinder { Grinder }
+import ./trials { Measurement, Plan, follows_plan }
 
 const max_contests_per_host = 1_000
 const max_entries_per_account = 1_000
@@ -32,6 +33,8 @@ pub type State {
   pub contests: store.Table<Text, Contest, store.InMemory, ContestIndexes> = store.Table(),
   pub teams: store.Table<(Text, Text), Team, store.InMemory, TeamIndexes> = store.Table(),
   pub plans: store.Table<(Text, Text, Int), Private<Plan>> = store.Table(),
+  pub runs: store.Table<(Text, Text, Int), Private<List<Measurement>>> = store.Table(),
+  pub grinders: store.Table<Text, Grinder> = store.Table(),
 }
 
 pub State is store.Tables
@@ -42,7 +45,8 @@ pub State is saved_state.Stored {
   keeps_members = true
 
   fn rules(before: State, after: State, edit tx: Tx) {
-    State { contests, teams, plans } = after  // A new table won't compile until it's listed here.
+    // A new table won't compile until it's listed here.
+    State { contests, teams, plans, runs, grinders } = after
 
     own_plans = plans.all_changes(before.plans, ((id, team_id, _), _, plan) => {
       team_id == tx.user_id and teams.has((id, team_id)) and (plan?.owner else team_id) == team_id
@@ -50,6 +54,35 @@ pub State is saved_state.Stored {
 
     kept_own_plans = tx.keeps_rule("only a team changes its plans", own_plans)
     proved require kept_own_plans
+
+    in_time = plans.all_changes(before.plans, ((id, _, night), _, _) => {
+      before.contests.get(id) is some(contest) and night > contest.nights_run
+    })
+
+    kept_in_time = tx.keeps_rule("a plan is fixed once its night has run", in_time)
+    proved require kept_in_time
+
+    as_planned = runs.all_changes(before.runs, (key, _, run) => {
+      reader = private_rows.read_as(key.1)
+      run?.read(reader) is some(trials)
+        and before.plans.get(key)?.read(reader) is some(plan)
+        and follows_plan(trials, plan)
+    })
+
+    kept_as_planned = tx.keeps_rule("a team's trials are just its plan, in order", as_planned)
+    proved require kept_as_planned
+
+    is_final = runs.all_old_rows(before.runs, _ => false)
+      and grinders.all_old_rows(before.grinders, _ => false)
+    kept_is_final = tx.keeps_rule("grinders and their results never change", is_final)
+    proved require kept_is_final
+
+    moves_on = contests.all_changes(before.contests, (_, earlier, later) => {
+      later is some(contest) and contest.nights_run >= (earlier?.nights_run else 0)
+    })
+
+    kept_moves_on = tx.keeps_rule("a night that has run stays run", moves_on)
+    proved require kept_moves_on
 
     tx.guard_rule(
       "a host's contests are limited",
@@ -70,4 +103,11 @@ pub State is saved_state.Stored {
       message: "This contest is full.",
     )
   }
+}
+
+pub spec fn State.ran_as_planned(self, key: (Text, Text, Int)) -> Bool {
+  reader = private_rows.read_as(key.1)
+  @runs.row(key)?.read(reader) is some(trials)
+    and @plans.row(key)?.read(reader) is some(plan)
+    and follows_plan(trials, plan)
 }

@@ -1,6 +1,6 @@
 // These tests break each rule in `State.rules` on purpose. The routes never do, so nothing else
 // would notice if a rule were weakened or removed.
-import ./designs { setups }
+import ./designs { measured, setups }
 
 const march = Contest { name: "March", host_id: "host", nights: 2 }
 
@@ -56,4 +56,35 @@ test "only a team changes its plans" {
   expect not before.allows("blue", state => state.add_plan("red", 1))
   expect not before.allows("red", state => state.add_plan("red", 1, owner: "blue"))
   expect not before.allows("host", state => state.add_plan("host", 1, owner: "host"))
+}
+
+test "a plan is fixed once its night has run, and the night stays run" {
+  var before = with_two_teams()
+  before.contests.put("march", Contest { ..march, nights_run: 1 })
+  expect before.allows("red", state => state.add_plan("red", 2))
+  expect not before.allows("red", state => state.add_plan("red", 1))
+  expect not before.allows("host", state => state.contests.put("march", march))
+}
+
+fn State.add_run(edit self, team_id: Str, plan: Str, roughness: Int = 400) {
+  @runs.put(("march", team_id, 1), Private(team_id, measured(plan, (_, _) => roughness)))
+}
+
+test "a team's trials are just its plan, in order" {
+  var before = with_two_teams()
+  before.add_plan("red", 1)
+  expect before.allows("host", state => state.add_run("red", "------- +++++++"))
+  expect not before.allows("host", state => state.add_run("blue", "------- +++++++"))
+  for other in ["+++++++ -------", "-------", "------- +++++++ -------"] {
+    expect not before.allows("host", state => state.add_run("red", other))
+  }
+}
+
+test "grinders and measurements never change" {
+  var before = with_two_teams()
+  before.add_plan("red", 1)
+  before.add_run("red", "------- +++++++")
+  before.grinders.put("march", Grinder { causes: [], warming: 5 })
+  expect not before.allows("host", state => state.add_run("red", "------- +++++++", roughness: 1))
+  expect not before.allows("host", state => state.grinders.remove("march"))
 }

@@ -1,4 +1,5 @@
 // What a team asks the grinder to do, and what comes back.
+import json { Json }
 
 pub const trials_per_night = 8
 
@@ -58,3 +59,9 @@ pub type Slot = Int where 1 <= it <= trials_per_night
 pub type Roughness = Int where 0 <= it <= 2_000
 
 pub data Measurement { slot: Slot, setup: Setup, roughness: Roughness }
+pub Measurement is Json { roughness as "roughness_nm" }
+
+pub fn follows_plan(measurements: [Measurement], plan: [Setup]) -> Bool {
+  measurements.size == plan.size
+    and every at, trial in measurements { trial.setup == plan[at] and trial.slot == at + 1 }
+}

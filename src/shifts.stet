@@ -1,0 +1,53 @@
+// The plant's side of the game. Nothing else runs the grinder.
+import error
+import random { Rng }
+import server/http { Request, Response, SignedIn }
+import server/private_rows { Private }
+import server/verbs { Verbs }
+import ./access
+import ./contest { Night }
+import ./grinder { invent }
+import ./state { State, database }
+
+pub fn add_routes(edit router: http.Router<Text>) {
+  router.write("POST /contests/:id/nights/:night/run", start_night)
+}
+
+// The host names the night, so that a request that's sent twice can't use up two.
+fn start_night(caller: SignedIn<Text>, request: Request, id: Str, night: Night) -> Response {
+  database.write(request, caller, (state, tx) => {
+    if access.writer_for(tx).contest_to_run(state, id).next_night() != night {
+      fail error.conflict("Each night runs once, in order.", code: "not_next")
+    }
+
+    run_night(edit state, id)
+    http.empty(204)
+  })
+}
+
+pub fn install_grinder(edit state: State, id: Str) {
+  var rng = fresh_rng()
+  state.grinders.insert(id, invent(edit rng))
+}
+
+// Runs every team's plan for the next night. A team that has no plan loses that night's trials.
+pub fn run_night(edit state: State, id: Str) {
+  var contest = state.contests.get(id) else panic("the caller has found the contest")
+  night = contest.next_night() else panic("the caller has checked that a night is left")
+  machine = state.grinders.get(id) else panic("every contest has a grinder")
+  for (_, team_id) in state.teams.all().under(id).keys() {
+    invariant every key: (Text, Text, Int) {
+      state.runs.row(key) == (old state).runs.row(key) or state.ran_as_planned(key)
+    }
+
+    stored = state.plans.get((id, team_id, night)) else continue
+    plan = stored.read(private_rows.read_as(team_id)) else panic("a plan belongs to its team")
+    var rng = fresh_rng()
+    state.runs.insert((id, team_id, night), Private(team_id, machine.run(plan, edit rng)))
+  }
+
+  contest.nights_run = night
+  state.contests.put(id, contest)
+}
+
+fn fresh_rng() -> Rng { random.new(Random.bytes(8).load_le64(0)) }

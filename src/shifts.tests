@@ -1,0 +1,78 @@
+import json
+import tasks
+import server/scenarios { TestClient }
+import ./designs { foldover, screening }
+import ./scenes { new_team, sign_up, start_contest, submit, with_server }
+import ./trials { Measurement }
+
+fn trials_run(team: TestClient, contest: Str, night: Int) -> Text {
+  reported = team.get("{contest}/nights/{night}/report").json_at("measurements")
+  json.decode<List<Measurement>>(reported).map(trial => "{trial.setup}").join(" ")
+}
+
+test "each team's own plan runs in its order, and only on its night" with scenarios {
+  with_server(() => {
+    host = sign_up("host")
+    contest = start_contest(host, nights: 2)
+    (red, blue) = (new_team(contest, "red"), new_team(contest, "blue"))
+    _ = submit(red, contest, 1, "+++++++ ------- +++++++")
+    _ = submit(red, contest, 2, screening)
+    _ = submit(blue, contest, 2, foldover)
+    expect host.post("{contest}/nights/1/run", "").status() == 204
+    expect trials_run(red, contest, 1) == "+++++++ ------- +++++++"
+    expect trials_run(blue, contest, 1) == ""
+    expect blue.get("{contest}/nights/2/report").status() == 404
+    expect blue.get(contest).int_at("next_night") == 2
+
+    expect host.post("{contest}/nights/2/run", "").status() == 204
+    expect trials_run(red, contest, 2) == screening and trials_run(blue, contest, 2) == foldover
+  })
+}
+
+test "only the host runs a night, once and in turn" with scenarios {
+  with_server(() => {
+    host = sign_up("host")
+    contest = start_contest(host, nights: 2)
+    red = new_team(contest, "red")
+    expect red.post("{contest}/nights/1/run", "").status() == 403
+    statuses = [2, 1, 1, 2, 3].map(night => host.post("{contest}/nights/{night}/run", "").status())
+    expect statuses == [409, 204, 409, 204, 409]
+    expect submit(red, contest, 2, screening).text_at("error") == "night_has_run"
+  })
+}
+
+test "a plan that races the shift either runs whole or is refused" with scenarios {
+  with_server(() => {
+    host = sign_up("host")
+    contest = start_contest(host, nights: 2)
+    red = new_team(contest, "red")
+    _ = submit(red, contest, 1, screening)
+    statuses = simulate(only: [], () => tasks.map_index(3, task => {
+      reply = if task == 0 {
+        submit(red, contest, 1, foldover)
+      } else {
+        host.post("{contest}/nights/1/run", "")
+      }
+
+      reply.status()
+    }))
+
+    expect statuses[0] is 200 | 409 and statuses[1..].sorted() == [204, 409]
+    expect trials_run(red, contest, 1) == if statuses[0] == 200 { foldover } else { screening }
+  })
+}
+
+test "whatever fails, a night runs for every team or for none, and never twice" with scenarios {
+  with_server(() => {
+    host = sign_up("host")
+    contest = start_contest(host, nights: 2)
+    teams = [new_team(contest, "red"), new_team(contest, "blue")]
+    for team in teams { _ = submit(team, contest, 1, "+++++++ -------") }
+    first_try = simulate(() => host.post("{contest}/nights/1/run", ""))
+
+    has_run = host.get(contest).int_at("next_night") == 2
+    if first_try.end is :status(204) { expect has_run }
+    expect host.post("{contest}/nights/1/run", "").status() == if has_run { 409 } else { 204 }
+    for team in teams { expect trials_run(team, contest, 1) == "+++++++ -------" }
+  })
+}
