@@ -5,7 +5,7 @@ import server/private_rows { Reader }
 import server/saved_state { Tx }
 import ./contest { Contest, Night }
 import ./state { State }
-import ./trials { Measurement, Plan }
+import ./trials { Measurement, Plan, Setup }
 
 // Who is asking.
 pub check Viewer { reader: Reader }
@@ -75,5 +75,10 @@ pub fn Viewer.plan(self, state: State, id: Str, night: Night) -> Plan? {
 
 pub fn Viewer.measurements(self, state: State, id: Str, night: Night) -> List<Measurement>? {
   stored = try state.runs.get((id, @id(), night))
+  stored.read(@reader)
+}
+
+pub fn Viewer.choice(self, state: State, id: Str) -> Setup? {
+  stored = try state.choices.get((id, @id()))
   stored.read(@reader)
 }

@@ -1,4 +1,5 @@
 // A contest is a month of night shifts, followed by one production day.
+import error
 
 pub const max_nights = 31
 
@@ -7,11 +8,22 @@ pub type Night = Int where 1 <= it <= max_nights
 pub type Name = Text
   where not it.is_blank() and it.char_count() <= 80, "must have 1 to 80 characters"
 
-pub data Contest { name: Name, host_id: Text, nights: Night, nights_run: Size = 0 }
-  where nights_run <= nights
+pub data Contest {
+  name: Name,
+  host_id: Text,
+  nights: Night,
+  nights_run: Size = 0,
+  is_over: Bool = false,
+} where nights_run <= nights and (nights_run == nights or not is_over)
 
 pub fn Contest.next_night(self) -> Night? {
   if @nights_run < @nights { @nights_run + 1 } else { none }
+}
+
+pub fn Contest.check_not_over(self) {
+  if @is_over {
+    fail error.conflict("The production day has already run.", code: "contest_over")
+  }
 }
 
 pub data Team { name: Name }

@@ -22,6 +22,7 @@ data ContestView {
   name: Text,
   nights: Int,
   next_night: Night?,
+  is_over: Bool,
   trials_per_night: Int,
   settings: List<Setting>,
   teams: List<Text>,
@@ -35,6 +36,7 @@ fn view(state: State, id: Str, contest: Contest) -> ContestView {
     name: contest.name,
     nights: contest.nights,
     next_night: contest.next_night(),
+    is_over: contest.is_over,
     trials_per_night,
     settings: Setting.all,
     teams: state.teams.all().under(id).values().map(team => "{team.name}").sorted(),
@@ -75,6 +77,7 @@ data NewTeam is Json { name: Name }
 fn enter(caller: SignedIn<Text>, request: Request, id: Str, new: NewTeam) -> Response {
   database.write(request, caller, (state, tx) => {
     contest = access.writer_for(tx).contest_to_enter(state, id)
+    contest.check_not_over()
     team = Team { name: new.name }
     if state.teams.has_conflict((id, tx.user_id), team) {
       fail error.conflict("Another team has that name.", code: "name_taken")

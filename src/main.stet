@@ -22,6 +22,7 @@ claim never uses private_rows.read_as except [
   access.viewer_for,
   access.writer_for,
   shifts.run_night,
+  shifts.run_production,
   state.State.rules,
 ]
 

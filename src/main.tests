@@ -2,14 +2,14 @@
 import json
 import server/access_test { Customer }
 import server/request_search
-import server/scenarios
+import server/scenarios { TestClient }
 import ./scenes { log_in, sign_up, start_contest, submit, with_server }
 
-fn set_up_customer(name: Str) -> Customer {
-  (owner, spare) = (sign_up(name), log_in(name))
-  contest = start_contest(owner, nights: 2, name: name)
+// Hosts and enters a contest, and plays its first night.
+fn begin_playing(owner: TestClient, name: Str, nights: Int) -> Text {
+  contest = start_contest(owner, nights, name)
   expect owner.post("{contest}/teams", json.object().put("name", name).finish()).status() == 201
-  for night in 1..=2 {
+  for night in 1..=nights {
     expect submit(owner, contest, night, "------- +++++++").status() == 200
   }
 
@@ -18,6 +18,17 @@ fn set_up_customer(name: Str) -> Customer {
     expect owner.get("{contest}/nights/1/{page}").status() == 200
   }
 
+  expect owner.put("{contest}/choice", `{"setup":"+++++++"}`).status() == 200
+  contest
+}
+
+// A customer has one contest that's over, and one that's under way.
+fn set_up_customer(name: Str) -> Customer {
+  (owner, spare) = (sign_up(name), log_in(name))
+  finished = begin_playing(owner, name, nights: 1)
+  expect owner.post("{finished}/production-day", "").status() == 204
+  expect owner.get("{finished}/results").status() == 200
+  _ = begin_playing(owner, name, nights: 2)
   Customer { people: [owner], leavers: [(spare, spare.new_request("POST", "/logout", ""))] }
 }
 

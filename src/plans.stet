@@ -7,11 +7,13 @@ import server/verbs { Verbs }
 import ./access
 import ./contest { Night }
 import ./state { database }
-import ./trials { Plan }
+import ./trials { Plan, Setup }
 
 pub fn add_routes(edit router: http.Router<Text>) {
   router.write("PUT /contests/:id/nights/:night/plan", submit_plan)
   router.read("GET /contests/:id/nights/:night/plan", show_plan)
+  router.write("PUT /contests/:id/choice", choose)
+  router.read("GET /contests/:id/choice", show_choice)
 }
 
 data PlanBody is Json { trials: Plan }
@@ -39,5 +41,22 @@ fn submit_plan(
 fn show_plan(caller: SignedIn<Text>, request: Request, id: Str, night: Night) -> PlanBody {
   database.read(request, state => {
     PlanBody { trials: error.found(access.viewer_for(caller).plan(state, id, night)) }
+  })
+}
+
+// The setup that a team wants for the production day.
+data Choice is Json { setup: Setup }
+
+fn choose(caller: SignedIn<Text>, request: Request, id: Str, choice: Choice) -> Response {
+  database.write(request, caller, (state, tx) => {
+    access.writer_for(tx).entered_contest(state, id).check_not_over()
+    state.choices.put((id, tx.user_id), Private(tx.user_id, choice.setup))
+    http.json_of(200, choice)
+  })
+}
+
+fn show_choice(caller: SignedIn<Text>, request: Request, id: Str) -> Choice {
+  database.read(request, state => {
+    Choice { setup: error.found(access.viewer_for(caller).choice(state, id)) }
   })
 }

@@ -1,9 +1,11 @@
 // The production day, on which each team's chosen setup is scored.
+import json { Json }
 import random { Rng }
+import ./effects { Effect }
 import ./grinder { Grinder, scatter }
 import ./trials { Setup, Slot, all_setups, trials_per_night }
 
-pub const rings_per_day = 2_000
+const rings_per_day = 2_000
 const rings_per_trial = 25
 const ring_spread = 40
 
@@ -13,12 +15,7 @@ type Scatter = Int where -3 * ring_spread <= it <= 3 * ring_spread
 data Ring { warmth: Slot, scatter: Scatter }
 
 // A ring that comes out rougher than `limit` is a reject.
-pub type Day {
-  grinder: Grinder,
-  rings: List<Ring>,
-  pub readonly best: Setup,
-  pub readonly limit: Int,
-}
+pub type Day { grinder: Grinder, rings: List<Ring>, best: Setup, limit: Int }
 
 // The limit is set so that the best setup rejects about one ring in fifty.
 pub fn Day.new(take grinder: Grinder, edit rng: Rng) -> Day {
@@ -70,4 +67,35 @@ pub fn Day.standings(self, entries: [Entry]) -> List<Standing> {
   })
 
   standings.sorted_by(standing => standing.place)
+}
+
+pub data TrueEffect { effect: Effect, change_nm: Int }
+
+// The scores, and how the grinder really worked, so that teams can see what misled them.
+pub data Results is Json {
+  standings: List<Standing>,
+  unscored_teams: List<Text>,
+  rings: Int,
+  limit_nm: Int,
+  best_setup: Setup,
+  best_rejects: Int,
+  true_effects: List<TrueEffect>,
+  warming_nm_per_trial: Int,
+}
+
+pub fn Day.results(self, entries: [Entry], take unscored_teams: List<Text>) -> Results {
+  causes = @grinder.causes.sorted_by(cause => -cause.swing.abs())
+  Results {
+    standings: @standings(entries),
+    unscored_teams,
+    rings: @rings.size,
+    limit_nm: @limit,
+    best_setup: @best,
+    best_rejects: @rejects(@best),
+    true_effects: causes.map(cause => TrueEffect {
+      effect: cause.effect,
+      change_nm: 2 * cause.swing,
+    }),
+    warming_nm_per_trial: @grinder.warming,
+  }
 }

@@ -1,4 +1,4 @@
-// What a team comes back to in the morning.
+// What a team comes back to in the morning, and at the month's end.
 import error
 import json { Json }
 import server/http { Request, SignedIn }
@@ -7,12 +7,14 @@ import server/verbs { Verbs }
 import ./access { Viewer }
 import ./analysis { Analysis, analyze }
 import ./contest { Night }
+import ./production { Results }
 import ./state { State, database }
 import ./trials { Measurement }
 
 pub fn add_routes(edit router: http.Router<Text>) {
   router.read("GET /contests/:id/nights/:night/report", show_night)
   router.read("GET /contests/:id/report", show_nights)
+  router.read("GET /contests/:id/results", show_results)
 }
 
 data Report is Json { nights: List<Night>, measurements: List<Measurement>, analysis: Analysis }
@@ -72,5 +74,12 @@ fn show_nights(caller: SignedIn<Text>, request: Request, id: Str, wanted: Wanted
     }
 
     report(state, viewer, id, nights)
+  })
+}
+
+fn show_results(caller: SignedIn<Text>, request: Request, id: Str) -> Results {
+  database.read(request, state => {
+    _ = access.viewer_for(caller).contest(state, id)
+    state.results.get(id) else fail error.not_found("The production day hasn't run.")
   })
 }

@@ -7,10 +7,12 @@ import server/verbs { Verbs }
 import ./access
 import ./contest { Night }
 import ./grinder { invent }
+import ./production { Day, Entry }
 import ./state { State, database }
 
 pub fn add_routes(edit router: http.Router<Text>) {
   router.write("POST /contests/:id/nights/:night/run", start_night)
+  router.write("POST /contests/:id/production-day", start_production)
 }
 
 // The host names the night, so that a request that's sent twice can't use up two.
@@ -21,6 +23,19 @@ fn start_night(caller: SignedIn<Text>, request: Request, id: Str, night: Night) 
     }
 
     run_night(edit state, id)
+    http.empty(204)
+  })
+}
+
+fn start_production(caller: SignedIn<Text>, request: Request, id: Str) -> Response {
+  database.write(request, caller, (state, tx) => {
+    contest = access.writer_for(tx).contest_to_run(state, id)
+    contest.check_not_over()
+    if contest.next_night() is not none {
+      fail error.conflict("There are still nights to run.", code: "nights_left")
+    }
+
+    run_production(edit state, id)
     http.empty(204)
   })
 }
@@ -47,6 +62,26 @@ pub fn run_night(edit state: State, id: Str) {
   }
 
   contest.nights_run = night
+  state.contests.put(id, contest)
+}
+
+// Scores every team that has chosen a setup, and ends the contest.
+pub fn run_production(edit state: State, id: Str) {
+  var contest = state.contests.get(id) else panic("the caller has found the contest")
+  var entries = List<Entry>(), unscored = List<Text>()
+  for (key, team) in state.teams.all().under(id).to_list() {
+    if state.choices.get(key) is some(stored) {
+      setup = stored.read(private_rows.read_as(key.1)) else panic("a choice belongs to its team")
+      entries.push(Entry { team: team.name, setup })
+    } else {
+      unscored.push(team.name)
+    }
+  }
+
+  var rng = fresh_rng()
+  day = Day(state.grinders.get(id) else panic("every contest has a grinder"), edit rng)
+  state.results.insert(id, day.results(entries, unscored))
+  contest.is_over = true
   state.contests.put(id, contest)
 }
 

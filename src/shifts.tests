@@ -2,8 +2,9 @@ import json
 import tasks
 import server/scenarios { TestClient }
 import ./designs { foldover, screening }
+import ./production { Results }
 import ./scenes { new_team, sign_up, start_contest, submit, with_server }
-import ./trials { Measurement }
+import ./trials { Measurement, Setup, all_setups }
 
 fn trials_run(team: TestClient, contest: Str, night: Int) -> Text {
   reported = team.get("{contest}/nights/{night}/report").json_at("measurements")
@@ -74,5 +75,71 @@ test "whatever fails, a night runs for every team or for none, and never twice" 
     if first_try.end is :status(204) { expect has_run }
     expect host.post("{contest}/nights/1/run", "").status() == if has_run { 409 } else { 204 }
     for team in teams { expect trials_run(team, contest, 1) == "+++++++ -------" }
+  })
+}
+
+test "the production day scores each team's last choice, and ends the contest" with scenarios {
+  with_server(() => {
+    host = sign_up("host")
+    contest = start_contest(host, nights: 1)
+    (red, blue) = (new_team(contest, "red"), new_team(contest, "blue"))
+    idle = new_team(contest, "idle")
+    _ = red.put("{contest}/choice", `{"setup":"-------"}`)
+    for team in [red, blue] { _ = team.put("{contest}/choice", `{"setup":"++-+--+"}`) }
+    expect red.get("{contest}/choice").text_at("setup") == "++-+--+"
+    expect idle.get("{contest}/choice").status() == 404
+    expect host.post("{contest}/production-day", "").text_at("error") == "nights_left"
+    _ = host.post("{contest}/nights/1/run", "")
+    expect host.get("{contest}/results").status() == 404
+    expect red.post("{contest}/production-day", "").status() == 403
+    expect host.post("{contest}/production-day", "").status() == 204
+
+    results = json.decode<Results>(idle.get("{contest}/results").body)
+    expect results.standings.map(row => "{row.place} {row.team} {row.setup}").sorted()
+      == ["1 blue ++-+--+", "1 red ++-+--+"]
+    expect results.unscored_teams == ["idle"]
+    expect sign_up("stranger").get("{contest}/results").status() == 404
+    too_late = [
+      idle.put("{contest}/choice", `{"setup":"-------"}`),
+      host.post("{contest}/teams", `{"name":"late"}`),
+      host.post("{contest}/production-day", ""),
+    ]
+    expect too_late.all(reply => reply.text_at("error") == "contest_over")
+  })
+}
+
+// Works out a roughness as a player would, from what the results reveal.
+fn predict(results: Results, setup: Setup, slot: Int) -> Int {
+  doubled = results.true_effects.sum(known => if known.effect.is_high(setup) {
+    known.change_nm
+  } else {
+    -known.change_nm
+  })
+
+  500 + doubled / 2 + results.warming_nm_per_trial * (slot - 1)
+}
+
+test "the grinder that's revealed explains every team's measurements" with scenarios {
+  with_server(() => {
+    host = sign_up("host")
+    contest = start_contest(host, nights: 2)
+    teams = [new_team(contest, "red"), new_team(contest, "blue")]
+    for at, plan in [screening, foldover] {
+      for team in teams { _ = submit(team, contest, at + 1, plan) }
+      _ = host.post("{contest}/nights/{at + 1}/run", "")
+    }
+
+    _ = host.post("{contest}/production-day", "")
+    results = json.decode<Results>(host.get("{contest}/results").body)
+    expect all_setups().map(setup => predict(results, setup, 1)).min()
+      == predict(results, results.best_setup, 1)
+    for team in teams {
+      measured =
+        json.decode<List<Measurement>>(team.get("{contest}/report").json_at("measurements"))
+      expect measured.size == 16
+      expect measured.all(
+        trial => (trial.roughness - predict(results, trial.setup, trial.slot)).abs() <= 24
+      )
+    }
   })
 }

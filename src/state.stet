@@ -5,7 +5,8 @@ import server/saved_state { Tx }
 import server/store
 import ./contest { Contest, Team }
 import ./grinder { Grinder }
-import ./trials { Measurement, Plan, follows_plan }
+import ./production { Results }
+import ./trials { Measurement, Plan, Setup, follows_plan }
 
 const max_contests_per_host = 1_000
 const max_entries_per_account = 1_000
@@ -35,6 +36,8 @@ pub type State {
   pub plans: store.Table<(Text, Text, Int), Private<Plan>> = store.Table(),
   pub runs: store.Table<(Text, Text, Int), Private<List<Measurement>>> = store.Table(),
   pub grinders: store.Table<Text, Grinder> = store.Table(),
+  pub choices: store.Table<(Text, Text), Private<Setup>> = store.Table(),
+  pub results: store.Table<Text, Results> = store.Table(),
 }
 
 pub State is store.Tables
@@ -46,7 +49,7 @@ pub State is saved_state.Stored {
 
   fn rules(before: State, after: State, edit tx: Tx) {
     // A new table won't compile until it's listed here.
-    State { contests, teams, plans, runs, grinders } = after
+    State { contests, teams, plans, runs, grinders, choices, results } = after
 
     own_plans = plans.all_changes(before.plans, ((id, team_id, _), _, plan) => {
       team_id == tx.user_id and teams.has((id, team_id)) and (plan?.owner else team_id) == team_id
@@ -74,15 +77,32 @@ pub State is saved_state.Stored {
 
     is_final = runs.all_old_rows(before.runs, _ => false)
       and grinders.all_old_rows(before.grinders, _ => false)
+      and results.all_old_rows(before.results, _ => false)
     kept_is_final = tx.keeps_rule("grinders and their results never change", is_final)
     proved require kept_is_final
 
     moves_on = contests.all_changes(before.contests, (_, earlier, later) => {
-      later is some(contest) and contest.nights_run >= (earlier?.nights_run else 0)
+      later is some(contest)
+        and contest.nights_run >= (earlier?.nights_run else 0)
+        and earlier?.is_over != true
     })
 
-    kept_moves_on = tx.keeps_rule("a night that has run stays run", moves_on)
+    kept_moves_on = tx.keeps_rule("a shift that has run stays run", moves_on)
     proved require kept_moves_on
+
+    own_choice = choices.all_changes(before.choices, ((id, team_id), _, choice) => {
+      team_id == tx.user_id
+        and (choice?.owner else team_id) == team_id
+        and before.contests.get(id)?.is_over == false
+    })
+
+    kept_own_choice = tx.keeps_rule("only a team changes its choice, until the end", own_choice)
+    proved require kept_own_choice
+
+    at_the_end =
+      results.all_changes(before.results, (id, _, _) => contests.get(id)?.is_over == true)
+    kept_at_the_end = tx.keeps_rule("results wait until the contest is over", at_the_end)
+    proved require kept_at_the_end
 
     tx.guard_rule(
       "a host's contests are limited",

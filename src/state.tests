@@ -1,6 +1,8 @@
 // These tests break each rule in `State.rules` on purpose. The routes never do, so nothing else
 // would notice if a rule were weakened or removed.
-import ./designs { measured, setups }
+import random
+import ./designs { measured, setup, setups }
+import ./production { Day }
 
 const march = Contest { name: "March", host_id: "host", nights: 2 }
 
@@ -87,4 +89,31 @@ test "grinders and measurements never change" {
   before.grinders.put("march", Grinder { causes: [], warming: 5 })
   expect not before.allows("host", state => state.add_run("red", "------- +++++++", roughness: 1))
   expect not before.allows("host", state => state.grinders.remove("march"))
+}
+
+const finished = Contest { ..march, nights_run: 2, is_over: true }
+
+fn State.add_choice(edit self, owner: Str = "red") {
+  @choices.put(("march", "red"), Private(owner, setup("+++++++")))
+}
+
+test "only a team changes its choice, until the end" {
+  var before = with_two_teams()
+  expect before.allows("red", state => state.add_choice())
+  expect not before.allows("blue", state => state.add_choice())
+  expect not before.allows("red", state => state.add_choice(owner: "blue"))
+  before.contests.put("march", finished)
+  expect not before.allows("red", state => state.add_choice())
+}
+
+test "results wait until the contest is over, and then both are final" {
+  var before = with_two_teams(), rng = random.new(1)
+  results = Day(Grinder { causes: [], warming: 5 }, edit rng).results([], [])
+  expect not before.allows("host", state => state.results.put("march", results))
+  before.contests.put("march", finished)
+  expect before.allows("host", state => state.results.put("march", results))
+  before.results.put("march", results)
+  expect not before.allows("host", state => state.results.remove("march"))
+  reopened = Contest { ..finished, is_over: false }
+  expect not before.allows("host", state => state.contests.put("march", reopened))
 }
