@@ -65,6 +65,11 @@ pub fn Viewer.contest_to_run(self, state: State, id: Str) -> Contest {
     fail error.forbidden("Only the host runs the shifts.", code: "not_the_host")
   }
 
+  // Its teams are counting on the times that they were given.
+  if contest.next_shift is not none {
+    fail error.conflict("This contest runs by the clock.", code: "runs_by_clock")
+  }
+
   contest
 }
 

@@ -14,7 +14,8 @@ pub data Contest {
   nights: Night,
   nights_run: Size = 0,
   is_over: Bool = false,
-} where nights_run <= nights and (nights_run == nights or not is_over)
+  next_shift: Moment? = none,  // This is none if the host runs the shifts, or they've all run.
+} where nights_run <= nights and (not is_over or (nights_run == nights and next_shift is none))
 
 pub fn Contest.next_night(self) -> Night? {
   if @nights_run < @nights { @nights_run + 1 } else { none }

@@ -22,6 +22,7 @@ data ContestView {
   name: Text,
   nights: Int,
   next_night: Night?,
+  next_shift: Moment?,
   is_over: Bool,
   trials_per_night: Int,
   settings: List<Setting>,
@@ -36,6 +37,7 @@ fn view(state: State, id: Str, contest: Contest) -> ContestView {
     name: contest.name,
     nights: contest.nights,
     next_night: contest.next_night(),
+    next_shift: contest.next_shift,
     is_over: contest.is_over,
     trials_per_night,
     settings: Setting.all,
@@ -43,13 +45,23 @@ fn view(state: State, id: Str, contest: Contest) -> ContestView {
   }
 }
 
-data NewContest is Json { name: Name, nights: Night = 30 }
+data NewContest is Json { name: Name, nights: Night = 30, first_shift: Moment? }
 
 fn create(caller: SignedIn<Text>, request: Request, new: NewContest) -> Response {
   // The id is the invitation, so it mustn't be guessable.
   id = codec.hex(Random.bytes(16))
   database.write(request, caller, (state, tx) => {
-    contest = Contest { name: new.name, host_id: tx.user_id, nights: new.nights }
+    if new.first_shift is some(time) and time <= tx.now {
+      fail error.bad_request("The first shift has to be in the future.")
+    }
+
+    contest = Contest {
+      name: new.name,
+      host_id: tx.user_id,
+      nights: new.nights,
+      next_shift: new.first_shift,
+    }
+
     state.contests.insert(id, contest)
     shifts.install_grinder(edit state, id)
     Created(view(state, id, contest)).respond()

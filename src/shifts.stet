@@ -2,7 +2,9 @@
 import error
 import random { Rng }
 import server/http { Request, Response, SignedIn }
+import server/jobs
 import server/private_rows { Private }
+import server/saved_state { Tx }
 import server/verbs { Verbs }
 import ./access
 import ./contest { Night }
@@ -13,6 +15,18 @@ import ./state { State, database }
 pub fn add_routes(edit router: http.Router<Text>) {
   router.write("POST /contests/:id/nights/:night/run", start_night)
   router.write("POST /contests/:id/production-day", start_production)
+  router.background(
+    () => jobs.when_due(database, state => state.contests.times(it => it.shifts), run_due_shift)
+  )
+}
+
+fn run_due_shift(edit state: State, edit _tx: Tx, id: Str) {
+  var contest = state.contests.get(id) else panic("a contest that's due is there")
+  if contest.is_over { panic("a contest that's over has no next shift") }
+  if contest.next_night() is none { return run_production(edit state, id) }
+  contest.next_shift = contest.next_shift.map(due => due + 24h)
+  state.contests.put(id, contest)
+  run_night(edit state, id)
 }
 
 // The host names the night, so that a request that's sent twice can't use up two.
@@ -81,6 +95,7 @@ pub fn run_production(edit state: State, id: Str) {
   var rng = fresh_rng()
   day = Day(state.grinders.get(id) else panic("every contest has a grinder"), edit rng)
   state.results.insert(id, day.results(entries, unscored))
+  contest.next_shift = none
   contest.is_over = true
   state.contests.put(id, contest)
 }

@@ -1,6 +1,6 @@
 import json
 import tasks
-import server/scenarios { TestClient }
+import server/scenarios { TestClient, kill, move_clock, start, wait }
 import ./designs { foldover, screening }
 import ./production { Results }
 import ./scenes { new_team, sign_up, start_contest, submit, with_server }
@@ -141,5 +141,47 @@ test "the grinder that's revealed explains every team's measurements" with scena
         trial => (trial.roughness - predict(results, trial.setup, trial.slot)).abs() <= 24
       )
     }
+  })
+}
+
+// A scene begins at 09:00 on this day.
+const tonight = `{"name":"March","nights":2,"first_shift":"2027-03-01T22:00:00Z"}`
+
+fn skip(time: Duration) {
+  move_clock(time)
+  wait(5s)
+}
+
+test "by the clock, a shift runs each day, and the host can't hurry it" with scenarios {
+  with_server(() => {
+    host = sign_up("host")
+    contest = "/contests/{host.post("/contests", tonight).text_at("id")}"
+    red = new_team(contest, "red")
+    _ = submit(red, contest, 1, screening)
+    expect host.post("{contest}/nights/1/run", "").text_at("error") == "runs_by_clock"
+    skip(12h + 58m)
+    expect red.get(contest).int_at("next_night") == 1
+    skip(2m)
+    expect trials_run(red, contest, 1) == screening
+    expect red.get(contest).text_at("next_shift").starts_with("2027-03-02T22:00:00")
+    skip(24h)
+    expect trials_run(red, contest, 2) == "" and red.get("{contest}/results").status() == 404
+    skip(24h)
+    expect red.get("{contest}/results").status() == 200
+    expect host.post("/contests", tonight).status() == 400
+  })
+}
+
+test "shifts that fell due while the server was down run when it's back" with scenarios {
+  with_server(() => {
+    contest = "/contests/{sign_up("host").post("/contests", tonight).text_at("id")}"
+    red = new_team(contest, "red")
+    for at, plan in [screening, foldover] { _ = submit(red, contest, at + 1, plan) }
+    kill()
+    skip(48h)
+    start([])
+    wait(5s)
+    expect trials_run(red, contest, 1) == screening and trials_run(red, contest, 2) == foldover
+    expect red.get(contest).text_at("next_shift").starts_with("2027-03-03T22:00:00")
   })
 }

@@ -12,10 +12,13 @@ const max_contests_per_host = 1_000
 const max_entries_per_account = 1_000
 const max_teams_per_contest = 100
 
-pub data ContestIndexes { host: store.Index<Text> }
+pub data ContestIndexes { host: store.Index<Text>, shifts: store.Due }
 
 pub ContestIndexes is store.Indexes<Text, Contest> {
-  fn add_keys(edit self, _id: Text, contest: Contest) { @host.add(contest.host_id) }
+  fn add_keys(edit self, _id: Text, contest: Contest) {
+    @host.add(contest.host_id)
+    @shifts.add(contest.next_shift)
+  }
 }
 
 pub data TeamIndexes { account: store.Index<Text>, name: store.Index<(Text, Text)> }
