@@ -1,14 +1,22 @@
-// Tries the built server, with real sockets and files. It runs in an empty folder, with the
-// program's path in PROGRAM, a free port in PORT, and its address in URL.
+// Plays the largest contest on the built server, with real sockets and files. It runs in an empty
+// folder, with the program's path in PROGRAM, a free port in PORT, and its address in URL.
 import exec
 import json { Json }
+import random
 import settings
 import unix
 import web
 
 data Login is Json { name: Text, password: Text }
 data Joined is Json { token: Text }
-data Contest is Json { nights: Int }
+data Contest is Json { id: Text }
+data Trial { setup: Text }
+data Report is Json { measurements: List<Trial> }
+data Standing { rejects: Int }
+data Results is Json { standings: List<Standing>, best_rejects: Int }
+
+const team_count = 100
+const nights = 31
 
 // Starts the server, and waits until it says that it's ready.
 fn start() -> exec.Child {
@@ -19,18 +27,68 @@ fn start() -> exec.Child {
   server
 }
 
-fn main() {
+fn sign_up(name: Str) -> web.Client {
   url = settings.url("URL") else panic("URL isn't set")
-  var api = web.Client { site: web.site(url) }, server = start()
-  login = Login { name: "ann", password: "a long password" }
-  token = api.post_json<Joined>("/join", json.encode(login)).token
+  var api = web.Client { site: web.site(url) }
+  token =
+    api.post_json<Joined>("/join", json.encode(Login { name, password: "a long password" })).token
   api.auth = web.bearer_from_secret(copy token, url)
+  api
+}
 
-  // The account is really on the disk.
+// A month of trials, which is different for each team.
+fn trials_of(team_number: Int) -> List<Text> {
+  var rng = random.new(team_number)
+  List.filled_by(8 * nights, _ => rng.below(128).to_radix(2, 7).replace("0", "-").replace("1", "+"))
+}
+
+fn put(team: web.Client, path: Url, body: Str) {
+  _ = team.request(path, web.Request { method: "PUT", body: :json(body) })
+}
+
+fn main() {
+  var server = start()
+  host = sign_up("host")
+  id = host.post_json<Contest>(
+    "/contests",
+    json.object().put("name", "March").put("nights", nights).finish(),
+  ).id
+  var teams = List<web.Client>()
+  for number in 0..team_count {
+    team = sign_up("team{number}")
+    name = "{number.zero_pad(2)}{"🔧".repeat(78)}"
+    _ = team.post_json<Contest>("/contests/{id}/teams", json.object().put("name", name).finish())
+    trials = trials_of(number)
+    for night in 1..=nights {
+      plan = copy trials[8 * (night - 1)..8 * night]
+      put(team, "/contests/{id}/nights/{night}/plan", json.object().put("trials", plan).finish())
+    }
+
+    put(team, "/contests/{id}/choice", json.object().put("setup", trials[0]).finish())
+    teams.push(team)
+  }
+
+  for night in 1..=nights {
+    _ = host.post("/contests/{id}/nights/{night}/run", :json(`{}`))
+  }
+
+  _ = host.post("/contests/{id}/production-day", :json(`{}`))
+
+  // The month is really on the disk.
   _ = exec.stop(server, :kill, 0s)
   server = start()
-  contest = api.post_json<Contest>("/contests", `{"name":"March","nights":31}`)
-  if contest.nights != 31 { panic("the contest has the wrong length") }
+  for number, team in teams {
+    report = team.get_json<Report>("/contests/{id}/report")
+    if report.measurements.map(trial => trial.setup) != trials_of(number) {
+      panic("a team's trials aren't the ones that it submitted")
+    }
+  }
+
+  results = host.get_json<Results>("/contests/{id}/results")
+  scores = results.standings.map(standing => standing.rejects)
+  if scores.size != team_count or not scores.is_sorted() or scores[0] < results.best_rejects {
+    panic("the standings are wrong")
+  }
 
   // On Windows, :term is a kill.
   stopped = exec.stop(server, :term, 10s)
