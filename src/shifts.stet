@@ -56,14 +56,14 @@ fn start_production(caller: SignedIn<Text>, request: Request, id: Str) -> Respon
 
 pub fn install_grinder(edit state: State, id: Str) {
   var rng = fresh_rng()
-  state.grinders.insert(id, invent(edit rng))
+  state.add_grinder(id, invent(edit rng))
 }
 
 // Runs every team's plan for the next night. A team that has no plan loses that night's trials.
 pub fn run_night(edit state: State, id: Str) {
   var contest = state.contests.get(id) else panic("the caller has found the contest")
   night = contest.next_night() else panic("the caller has checked that a night is left")
-  machine = state.grinders.get(id) else panic("every contest has a grinder")
+  machine = state.grinder(id)
   for (_, team_id) in state.teams.all().under(id).keys() {
     invariant every key: (Text, Text, Int) {
       state.runs.row(key) == (old state).runs.row(key) or state.ran_as_planned(key)
@@ -93,7 +93,7 @@ pub fn run_production(edit state: State, id: Str) {
   }
 
   var rng = fresh_rng()
-  day = Day(state.grinders.get(id) else panic("every contest has a grinder"), edit rng)
+  day = Day(state.grinder(id), edit rng)
   state.results.insert(id, day.results(entries, unscored))
   contest.next_shift = none
   contest.is_over = true

@@ -38,7 +38,7 @@ pub type State {
   pub teams: store.Table<(Text, Text), Team, store.InMemory, TeamIndexes> = store.Table(),
   pub plans: store.Table<(Text, Text, Int), Private<Plan>> = store.Table(),
   pub runs: store.Table<(Text, Text, Int), Private<List<Measurement>>> = store.Table(),
-  pub grinders: store.Table<Text, Grinder> = store.Table(),
+  grinders: store.Table<Text, Grinder> = store.Table(),
   pub choices: store.Table<(Text, Text), Private<Setup>> = store.Table(),
   pub results: store.Table<Text, Results> = store.Table(),
 }
@@ -46,6 +46,15 @@ pub type State {
 pub State is store.Tables
 
 pub const database = saved_state.Database<State>.new()
+
+pub fn State.add_grinder(edit self, id: Str, take grinder: Grinder) {
+  @grinders.insert(id, grinder)
+}
+
+// The grinder is the answer to the game, so package.stet lets only the shifts call this.
+pub fn State.grinder(self, id: Str) -> Grinder {
+  @grinders.get(id) else panic("every contest has a grinder")
+}
 
 pub State is saved_state.Stored {
   keeps_members = true
