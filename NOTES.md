@@ -13,3 +13,16 @@
 5. Once a night has run, its plan and its measurements never change.
 6. Every team tunes the same grinder, and nobody is shown how it works until the production day is over.
 7. Our score is the rejects that our chosen settings make, and better settings never score worse.
+
+## Other rules
+- A plan of more than eight trials is refused whole. A setup may be repeated, and a team may plan any night ahead.
+- Trials that a team doesn't use are lost. Its report on a night with no plan has no measurements.
+- Effects that never varied have identical or opposite patterns, so they're called inseparable too. With one trial or none, that's all 28.
+- The machine starts cold for each team on each night, and on the production day.
+- A team may enter until the production day. It can't leave or be removed, and accounts and contests can't be deleted.
+- A host may enter their own contest, since they see no more than any team.
+- Every team grinds the same production rings. Teams that tie share a place, and one that chose nothing is listed as unscored.
+- The results show each team's choice. Its plans and measurements stay private.
+- A contest's first shift by the clock has to be in the future. Later ones don't follow daylight saving, and any that fall due while the server is down run when it's back.
+- Names have 1 to 80 characters. A contest's teams need different names, ignoring case.
+- A contest has at most 100 teams. An account hosts at most 1,000 contests, and enters at most 1,000.

@@ -1,3 +1,84 @@
 # Eight Trials a Night
 
 An HTTP service for a process improvement game, in which teams plan a few grinding trials each night and learn which causes their plan can't tell apart.
+
+Each contest invents a bearing grinder with seven settings. Some of them interact, and the machine drifts as it warms. Teams try to make the raceways as smooth as they can. At the month's end, each team's chosen settings grind 2,000 rings, and the fewest rejects win.
+
+## Run it
+
+    stet build
+    tmp/main
+
+It listens on `HOST` and `PORT` (127.0.0.1:8080), and saves its data in the folder `DATA` (data/).
+
+## Play it
+
+A *setup* is seven signs, `+` for high and `-` for low, in this order: `wheel_speed`, `work_speed`, `feed_rate`, `depth_of_cut`, `coolant_flow`, `dress_lead`, `spark_out`. Here one account hosts a contest of one night, and plays in it too:
+
+```sh
+api=127.0.0.1:8080
+field() { sed "s/.*\"$1\":\"\([^\"]*\)\".*/\1/"; }
+token=$(curl -s $api/join --json '{"name":"red","password":"a long password"}' | field token)
+call() { curl -s -H "Authorization: Bearer $token" "$@"; echo; }
+
+contest=$api/contests/$(call $api/contests --json '{"name":"Practice","nights":1}' | field id)
+call $contest/teams --json '{"name":"Red"}'
+call -X PUT $contest/nights/1/plan --json '{"trials":
+  ["---+++-","+----++","-+--+-+","++-+---","--++--+","+-+-+--","-++--+-","+++++++"]}'
+call -X POST $contest/nights/1/run
+call $contest/report
+call -X PUT $contest/choice --json '{"setup":"+--+-++"}'
+call -X POST $contest/production-day
+call $contest/results
+```
+
+| Route | Who | What it does |
+|-|-|-|
+| `POST /join`, `POST /login` | anyone | Takes `name` and `password`, and returns a bearer `token`, which `POST /logout` ends |
+| `POST /contests` | any account | Takes `name`, and optionally `nights` (1 to 31, or else 30) and `first_shift`. Give the `id` that it returns to the teams |
+| `GET /contests` | any account | Lists those that you host or have entered |
+
+The rest are under `/contests/ID`:
+
+| Route | Who | What it does |
+|-|-|-|
+| `GET` | host, teams | Shows the settings, the teams and the next night |
+| `POST /teams` | any account | Enters you as a team, under `name` |
+| `PUT`, `GET /nights/N/plan` | a team | Its 1 to 8 `trials`, in order. It can replace them until that night runs |
+| `GET /nights/N/report` | a team | That night's report |
+| `GET /report` | a team | One report on all its nights, or on some, as in `?night=1&night=2` |
+| `PUT`, `GET /choice` | a team | Its `setup` for the production day |
+| `POST /nights/N/run` | host | Runs the next night for every team |
+| `POST /production-day` | host | Ends the contest, after its last night |
+| `GET /results` | host, teams | The standings, the best setup and the grinder's true effects |
+
+If a contest has a `first_shift`, such as `"2030-03-01T22:00:00Z"`, the clock runs it in place of the host: a night every 24 hours, and the production day 24 hours after the last.
+
+## Read a report
+
+`measurements` has each trial's `slot` in its night, its `setup` and its `roughness_nm`. Lower is better. A measurement scatters by about 8 nm, so after eight balanced trials an effect under 12 nm may be noise.
+
+`analysis.estimates` has the seven settings and their 21 pairs. A pair counts as high when its two settings agree.
+- `change_nm` is the mean roughness at high minus the mean at low, or null if only one was tried.
+- `high_ran_later_by` is the same difference for the slots. The estimate takes in that many trials' worth of warm-up.
+- `partly_tangled_with` lists the effects of which a third or more leaks into this estimate, apart from the inseparable ones.
+
+`analysis.warnings` each have a `kind`, the `effects` concerned, and a `message`:
+
+| Kind | Meaning |
+|-|-|
+| `inseparable` | These effects' highs and lows were identical or opposite in every trial |
+| `never_varied` | These weren't tried both ways |
+| `partly_tangled` | The plan is unbalanced, so others leak into these |
+| `warm_up` | On average, the highs of these ran at least one slot before or after their lows |
+
+## What's proved
+- A report calls two of its effects inseparable exactly when their patterns are identical or opposite across its trials.
+- Each estimate is the difference of the two means of the report's measurements, to the nearest tenth. No measurement by another team, or in another contest, can change a report on given nights. That it covers the nights you asked for is only tested.
+- The trials that are saved for a night are just the team's saved plan, in its order, and at most eight. Each is ground as warm as its place says, give or take 24 nm of noise. Reading a plan from a request is only tested.
+- Only a team changes its plan or its choice, and only until it has run. Measurements, results and a contest's grinder never change, and no results are saved before the contest is over.
+- On one production day, a setup that's smoother on average never has more rejects. Each entry is scored on its own setup, and placed by how many had fewer rejects. Collecting the teams' choices is only tested.
+
+The proofs trust the store and sign-in. The compiler checks that a team's rows are opened only for that team, the shifts or the store's rules, and that only the shifts fetch the hidden grinder. The sizes of inputs and the quotas are checked at run time.
+
+These are only tested: the list of 28 effects, the other three warnings, how a grinder is invented, what counts as a reject, who may see or run a contest, the clock, and surviving crashes and races.
