@@ -70,7 +70,7 @@ If a contest has a `first_shift`, such as `"2030-03-01T22:00:00Z"`, the clock ru
 | `inseparable` | These effects' highs and lows were identical or opposite in every trial |
 | `never_varied` | These weren't tried both ways |
 | `partly_tangled` | The plan is unbalanced, so others leak into these |
-| `warm_up` | On average, the highs of these ran at least one slot before or after their lows |
+| `warm_up` | The highs of these ran a slot or more before or after their lows, going by the `high_ran_later_by` that's shown. That's rounded to a tenth, so a gap of 0.95 counts |
 
 ## What's proved
 - A report calls two of its effects inseparable exactly when their patterns are identical or opposite across its trials.

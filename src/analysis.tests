@@ -37,6 +37,32 @@ test "the standard order tangles three settings with the warm-up, and its foldov
   expect warned_settings("{screening} {foldover}", :warm_up).is_empty()
 }
 
+// Returns the gap in slots that a report on these two nights shows for the coolant, and whether it
+// warns of that.
+fn coolant_gap(first: Str, second: Str) -> (Text, Bool) {
+  coolant = Effect.main(:coolant_flow)
+  analysis = analyze(measured(first, (_, _) => 400) + measured(second, (_, _) => 400))
+  gap = analysis.estimates.first_where(found => found.effect == coolant)?.high_ran_later_by
+    else panic("the coolant was varied")
+  is_warned =
+    analysis.warnings.any(warning => warning.kind is :warm_up and warning.effects.has(coolant))
+  ("{gap}", is_warned)
+}
+
+fn flipped(plan: Str) -> Text { plan.replace("+", "x").replace("-", "+").replace("x", "-") }
+
+test "a gap of 0.95 slots either way is shown as 1.0, and warned of" {
+  (first, second) = ("+++-++- +-+--+- +++-++- ---+-++", "------- ++--++- +--++-+ -+-+-++ +-++-+-")
+  expect coolant_gap(first, second) == ("-1.0", true)
+  expect coolant_gap(flipped(first), flipped(second)) == ("1.0", true)
+}
+
+test "a gap of 17/18 of a slot either way is shown as 0.9, and not warned of" {
+  (first, second) = ("------- +++++++ +++++++ ------- +++++++ +++++++", "+++++++ ".repeat(5))
+  expect coolant_gap(first, second) == ("0.9", false)
+  expect coolant_gap(flipped(first), flipped(second)) == ("-0.9", false)
+}
+
 test "no effect is in two groups" (measurements: List<Measurement>) {
   groups = analyze(measurements).warnings.filter(warning => warning.kind is :inseparable)
   expect all_effects.all(effect => groups.count(group => group.effects.has(effect)) <= 1)
