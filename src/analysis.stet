@@ -1,6 +1,6 @@
 // A team's estimates, and the warnings about what its plan has tangled together.
 import json { Json }
-import ./effects { Effect, all_effects, are_inseparable, identical_or_opposite }
+import ./effects { Effect, all_effects, are_inseparable, identical_or_opposite, sign }
 import ./estimates { Estimate, estimate, is_difference_of_means }
 import ./trials { Measurement, Setup }
 
@@ -18,7 +18,7 @@ pub fn analyze(measurements: [Measurement]) -> Analysis uses nothing {
 }
 
 // Every effect is estimated from these measurements, and just the right pairs are called
-// inseparable.
+// inseparable, with the right signs.
 pub spec fn Analysis.is_true_to(self, measurements: [Measurement]) -> Bool {
   setups = measurements.map(trial => trial.setup)
   @estimates.size == all_effects.size
@@ -33,6 +33,9 @@ pub spec fn Analysis.is_true_to(self, measurements: [Measurement]) -> Bool {
         }
       }
     })
+    and (every warning in @warnings {
+      if warning.kind is :inseparable { has_true_signs(warning, setups) }
+    })
 }
 
 spec fn calls_inseparable(warnings: [Warning], a: Effect, b: Effect) -> Bool {
@@ -41,7 +44,26 @@ spec fn calls_inseparable(warnings: [Warning], a: Effect, b: Effect) -> Bool {
   }
 }
 
+// The warning's message is an equation between its effects that held in every trial.
+spec fn has_true_signs(warning: Warning, setups: [Setup]) -> Bool {
+  any chain: List<Term> {
+    is_true_chain(chain, warning.effects, setups) and warning.message == describe(chain)
+  }
+}
+
+spec fn is_true_chain(chain: [Term], group: [Effect], setups: [Setup]) -> Bool {
+  chain.size == group.size and every at, term in chain {
+    factor = if term.has_minus { -1 } else { 1 }
+    term.effect == group[at]
+      and every setup in setups { factor * sign(term.effect, setup) == sign(group[0], setup) }
+  }
+}
+
 fn inseparable_groups(setups: [Setup]) -> List<Warning> {
+  claim every warning in result {
+    warning.kind is :inseparable and has_true_signs(warning, setups)
+  }
+
   claim every a in all_effects {
     every b in all_effects {
       if a != b {
@@ -53,6 +75,10 @@ fn inseparable_groups(setups: [Setup]) -> List<Warning> {
   var warnings = List<Warning>()
   for done, effect in all_effects {
     invariant every warning in warnings { is_one_group(warning.effects, setups) }
+    invariant every warning in warnings {
+      warning.kind is :inseparable and has_true_signs(warning, setups)
+    }
+
     invariant every a in all_effects[..done] {
       every b in all_effects {
         if a != b and identical_or_opposite(a, b, setups) { calls_inseparable(warnings, a, b) }
@@ -64,7 +90,7 @@ fn inseparable_groups(setups: [Setup]) -> List<Warning> {
       warnings.push_unique(Warning {
         kind: :inseparable,
         effects: group,
-        message: describe(group, setups),
+        message: describe(alias_chain(group, setups)),
       })
     }
   }
@@ -88,15 +114,21 @@ spec fn is_one_group(group: [Effect], setups: [Setup]) -> Bool {
   }
 }
 
-// Writes the group as an alias chain, with a minus sign for each pattern that's opposite to the
-// first.
-fn describe(group: [Effect], setups: [Setup]) -> Text {
-  chain = group.map(effect => {
-    is_opposite = setups.any(setup => effect.is_high(setup) != group[0].is_high(setup))
-    if is_opposite { "-{effect}" } else { "{effect}" }
-  })
+data Term { effect: Effect, has_minus: Bool }
 
-  "These trials can't tell these apart: {chain.join(" = ")}."
+// Gives a minus sign to each effect whose pattern is opposite to the first one's.
+fn alias_chain(group: [Effect], setups: [Setup]) -> List<Term> {
+  claim if is_one_group(group, setups) { is_true_chain(result, group, setups) }
+
+  group.map(effect => Term {
+    effect,
+    has_minus: setups.any(setup => effect.is_high(setup) != group[0].is_high(setup)),
+  })
+}
+
+fn describe(chain: [Term]) -> Text {
+  terms = chain.map(term => if term.has_minus { "-{term.effect}" } else { "{term.effect}" })
+  "These trials can't tell these apart: {terms.join(" = ")}."
 }
 
 fn cautions(estimates: [Estimate]) -> List<Warning> {

@@ -1,4 +1,5 @@
 import ./designs { foldover, measured, one_at_a_time, screening }
+import ./trials { Plan, Setting }
 
 fn warnings(plan: Str, kind: WarningKind) -> List<Warning> {
   analyze(measured(plan, (_, _) => 400)).warnings.filter(warning => warning.kind == kind)
@@ -18,6 +19,33 @@ test "a warning marks the patterns that are opposite" {
   expect warnings(foldover, :inseparable)[0].message
     == "These trials can't tell these apart: wheel_speed = -work_speed*depth_of_cut"
       + " = -feed_rate*coolant_flow = -dress_lead*spark_out."
+}
+
+// Reads a term of a warning, such as "-feed_rate*spark_out", as a player would, and works out
+// whether it's 1 or -1 in a trial whose setup is written as `signs`.
+fn value_of(term: Str, signs: Str) -> Int {
+  var value = if term.starts_with("-") { -1 } else { 1 }
+  for name in term.trim_prefix("-").split('*') {
+    setting = Setting.from_name(name) else panic("that isn't a setting")
+    if signs[Int(setting)] == '-' { value = -value }
+  }
+
+  value
+}
+
+test "the equation in a warning holds in every trial" (plan: Plan) {
+  signs = plan.map(setup => "{setup}")
+  for warning in warnings(signs.join(" "), :inseparable) {
+    equation = warning.message.trim_prefix("These trials can't tell these apart: ").trim_suffix(".")
+    terms = equation.split_text(" = ").map(term => "{term}")
+    expect terms.map(term => "{term.trim_prefix("-")}") == warning.effects.map(effect => "{effect}")
+    expect not terms[0].starts_with("-")
+    expect signs.all(trial => terms.all(term => value_of(term, trial) == value_of(terms[0], trial)))
+  }
+}
+
+test "with no trials, nothing is marked as opposite" {
+  expect not warnings("", :inseparable)[0].message.contains("-")
 }
 
 test "with one trial or none, nothing varies and everything is inseparable" {
