@@ -1,7 +1,7 @@
 // A team's estimates, and the warnings about what its plan has tangled together.
 import json { Json }
 import ./effects { Effect, all_effects, are_inseparable, identical_or_opposite, sign }
-import ./estimates { Estimate, estimate, is_difference_of_means }
+import ./estimates { Estimate, estimate }
 import ./trials { Measurement, Setup }
 
 pub type WarningKind = inseparable | never_varied | partly_tangled | warm_up
@@ -17,15 +17,15 @@ pub fn analyze(measurements: [Measurement]) -> Analysis uses nothing {
   Analysis { estimates, warnings }
 }
 
-// Every effect is estimated from these measurements, and just the right pairs are called
-// inseparable, with the right signs.
+// Every effect is estimated from these measurements, the warnings agree with the estimates, and
+// just the right pairs are called inseparable, with the right signs.
 pub spec fn Analysis.is_true_to(self, measurements: [Measurement]) -> Bool {
   setups = measurements.map(trial => trial.setup)
   @estimates.size == all_effects.size
     and (every at, found in @estimates {
-      found.effect == all_effects[at]
-        and is_difference_of_means(found.change, found.effect, measurements)
+      found.effect == all_effects[at] and found.is_true_to(measurements)
     })
+    and cautions_agree(@warnings, @estimates)
     and (every a in all_effects {
       every b in all_effects {
         if a != b {
@@ -131,8 +131,29 @@ fn describe(chain: [Term]) -> Text {
   "These trials can't tell these apart: {terms.join(" = ")}."
 }
 
+// Each of the other warnings names just the effects whose estimates show a reason for it.
+spec fn cautions_agree(warnings: [Warning], estimates: [Estimate]) -> Bool {
+  every effect: Effect {
+    warns_of(warnings, :never_varied, effect)
+        == (any found in estimates { found.effect == effect and found.change is none })
+      and warns_of(warnings, :partly_tangled, effect) == (any found in estimates {
+        found.effect == effect and found.partly_tangled_with.size > 0
+      })
+      and warns_of(warnings, :warm_up, effect) == (any found in estimates {
+        found.effect == effect
+          and found.high_ran_later_by is some(gap)
+          and not (-10 < gap.units < 10)
+      })
+  }
+}
+
+spec fn warns_of(warnings: [Warning], kind: WarningKind, effect: Effect) -> Bool {
+  any warning in warnings { warning.kind == kind and warning.effects.has(effect) }
+}
+
 fn cautions(estimates: [Estimate]) -> List<Warning> {
   claim every warning in result { warning.kind is not :inseparable }
+  claim cautions_agree(result, estimates)
 
   possible = [
     Warning {

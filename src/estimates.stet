@@ -19,12 +19,12 @@ pub Estimate is Json {
 }
 
 pub fn estimate(effect: Effect, measurements: [Measurement]) -> Estimate {
-  claim result.effect == effect and is_difference_of_means(result.change, effect, measurements)
+  claim result.effect == effect and result.is_true_to(measurements)
 
   Estimate {
     effect,
-    change: contrast(effect, measurements, trial => trial.roughness)?.rounded(),
-    high_ran_later_by: contrast(effect, measurements, trial => trial.slot)?.rounded(),
+    change: rounded_contrast(effect, measurements, trial => trial.roughness),
+    high_ran_later_by: rounded_contrast(effect, measurements, trial => trial.slot),
     partly_tangled_with: all_effects.filter(
       other => is_partly_tangled(effect, other, measurements)
     ),
@@ -52,6 +52,16 @@ spec fn is_nearest_tenth(tenths: Tenths, numerator: Int, denominator: Int) -> Bo
   -denominator <= 2 * (tenths.units * denominator - 10 * numerator) <= denominator
 }
 
+fn rounded_contrast(
+  effect: Effect,
+  measurements: [Measurement],
+  value: pure fn(Measurement) -> Int,
+) -> Tenths? {
+  claim is_difference_of_means(result, effect, measurements, value)
+
+  contrast(effect, measurements, value)?.rounded()
+}
+
 // The mean of `value` where the effect was high, minus its mean where the effect was low.
 fn contrast(
   effect: Effect,
@@ -67,17 +77,22 @@ fn contrast(
   }
 }
 
-// `change` is the mean roughness at high minus the mean at low, to the nearest tenth.
-pub spec fn is_difference_of_means(
-  change: Tenths?,
+pub spec fn Estimate.is_true_to(self, measurements: [Measurement]) -> Bool {
+  is_difference_of_means(@change, @effect, measurements, trial => trial.roughness)
+    and is_difference_of_means(@high_ran_later_by, @effect, measurements, trial => trial.slot)
+}
+
+// `shown` is the mean of `value` at high minus its mean at low, to the nearest tenth.
+spec fn is_difference_of_means(
+  shown: Tenths?,
   effect: Effect,
   measurements: [Measurement],
+  value: fn(Measurement) -> Int,
 ) -> Bool {
   high = measurements.filter(trial => sign(effect, trial.setup) == 1)
   low = measurements.filter(trial => sign(effect, trial.setup) == -1)
   pairs = high.size * low.size
-  tenths = change else return pairs == 0
-  exact =
-    high.sum(trial => trial.roughness) * low.size - low.sum(trial => trial.roughness) * high.size
+  tenths = shown else return pairs == 0
+  exact = high.sum(value) * low.size - low.sum(value) * high.size
   pairs > 0 and is_nearest_tenth(tenths, exact, pairs)
 }
