@@ -6,7 +6,7 @@ import server/private_rows { Private }
 import server/verbs { Verbs }
 import ./access { Viewer }
 import ./analysis { Analysis, analyze }
-import ./contest { Night }
+import ./contest { Contest, Night }
 import ./production { Results }
 import ./state { State, database }
 import ./trials { Measurement }
@@ -19,11 +19,45 @@ pub fn add_routes(edit router: http.Router<Text>) {
 
 data Report is Json { nights: List<Night>, measurements: List<Measurement>, analysis: Analysis }
 
-// Covers those of the nights on which the viewer's team ran trials.
-fn report(state: State, viewer: Viewer, id: Str, wanted: [Night]) -> Report {
-  claim result.analysis.is_true_to(result.measurements)
+// Covers the nights in `asked`, or if that's empty, all that have run.
+fn report(state: State, viewer: Viewer, id: Str, asked: [Night]) -> Report {
+  spec contest = state.contests.row(id)
+  spec nights_run = contest?.nights_run else 0
+  spec is_team = contest is not none and state.teams.row((id, viewer.id())) is not none
+  claim succeeds == (is_team and every night in asked { night <= nights_run })
 
-  runs = wanted.map(night => (night, viewer.measurements(state, id, night) else []))
+  // It has all of the team's saved measurements for those nights, in order and each once.
+  claim if succeeds and contest is some(found) {
+    result.measurements
+      == wanted_nights(found, asked).flat_map(night => saved_trials(state, id, viewer.id(), night))
+  }
+
+  claim if succeeds and contest is some(found) {
+    result.nights == wanted_nights(found, asked)
+      .filter(night => saved_trials(state, id, viewer.id(), night).size > 0)
+  }
+
+  claim if succeeds { result.analysis.is_true_to(result.measurements) }
+
+  entered = viewer.entered_contest(state, id)
+  if asked.any(night => night > entered.nights_run) {
+    fail error.not_found("That night hasn't run.")
+  }
+
+  nights = wanted_nights(entered, asked)
+  runs = nights.map(night => (night, viewer.measurements(state, id, night) else []))
+  prove contest is some(found)
+    and identical(found, entered)
+    and wanted_nights(found, asked) == nights
+  prove every at, run in runs {
+    run.0 == nights[at] and run.1 == saved_trials(state, id, viewer.id(), nights[at])
+  }
+
+  prove runs.map(run => run.0) == nights
+  prove runs.flat_map(run => run.1)
+    == nights.flat_map(night => saved_trials(state, id, viewer.id(), night))
+  prove runs.filter(run => run.1.size > 0).map(run => run.0)
+    == nights.filter(night => saved_trials(state, id, viewer.id(), night).size > 0)
   report_on(runs)
 }
 
@@ -35,6 +69,26 @@ fn report_on(runs: [(Night, List<Measurement>)]) -> Report {
   Report { nights, measurements, analysis: analyze(measurements) }
 }
 
+// A night that's named twice still counts once.
+fn wanted_nights(contest: Contest, asked: [Night]) -> List<Night> {
+  claim every night: Night {
+    result.has(night) == (night <= contest.nights_run and (asked.size == 0 or asked.has(night)))
+  }
+
+  claim every at in 1..result.size { result[at - 1] < result[at] }
+
+  var nights = List<Night>()
+  for night in 1..=contest.nights_run {
+    if asked.is_empty() or asked.has(night) { nights.push(night) }
+  }
+
+  nights
+}
+
+spec fn saved_trials(state: State, id: Str, team_id: Str, night: Night) -> [Measurement] {
+  state.runs.row((id, team_id, night))?.read(private_rows.read_as(team_id)) else []
+}
+
 // Whatever is measured by another team, or in another contest, a team's report stays the same.
 pub fn ignores_others(
   edit state: State,
@@ -43,13 +97,20 @@ pub fn ignores_others(
   wanted: [Night],
   key: (Text, Text, Int),
   take run: Private<List<Measurement>>,
-) -> Bool fails nothing {
+) -> ProofOnly<Bool> fails nothing {
   claim result
 
-  if key.0 == id and key.1 == viewer.id() { return true }
-  before = report(state, viewer, id, wanted)
+  if key.0 == id and key.1 == viewer.id() { return proof_only(true) }
+  before = outcome(() => report(state, viewer, id, wanted))
   state.runs.put(key, run)
-  before == report(state, viewer, id, wanted)
+  after = outcome(() => report(state, viewer, id, wanted))
+  proof_only(identical(before, after))
+}
+
+type Outcome<T, E> = replied(T) | refused(E)
+
+fn outcome<T, E>(reply: fn() -> T fails E) -> Outcome<T, E> {
+  :replied(reply() catch failure { return :refused(failure) })
 }
 
 fn show_night(caller: SignedIn<Text>, request: Request, id: Str, night: Night) -> Report {
@@ -60,21 +121,7 @@ fn show_night(caller: SignedIn<Text>, request: Request, id: Str, night: Night) -
 data Wanted is http.Query { night: List<Night> = [] }
 
 fn show_nights(caller: SignedIn<Text>, request: Request, id: Str, wanted: Wanted) -> Report {
-  database.read(request, state => {
-    viewer = access.viewer_for(caller)
-    nights_run = viewer.entered_contest(state, id).nights_run
-    if wanted.night.any(night => night > nights_run) {
-      fail error.not_found("That night hasn't run.")
-    }
-
-    // A night that's named twice still counts once.
-    var nights = List<Night>()
-    for night in 1..=nights_run {
-      if wanted.night.is_empty() or wanted.night.has(night) { nights.push(night) }
-    }
-
-    report(state, viewer, id, nights)
-  })
+  database.read(request, state => report(state, access.viewer_for(caller), id, wanted.night))
 }
 
 fn show_results(caller: SignedIn<Text>, request: Request, id: Str) -> Results {

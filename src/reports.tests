@@ -1,7 +1,9 @@
-import server/scenarios { Reply, anonymous }
+import server/scenarios { Reply, TestClient, anonymous }
 import server/two_worlds
 import ./designs { foldover, screening }
 import ./scenes { new_team, sign_up, start_contest, submit, with_server }
+
+fn report_at(team: TestClient, path: Str) -> Report { json.decode<Report>(team.get(path).body) }
 
 fn group_sizes(reply: Reply) -> List<Int> {
   warnings = json.decode<Report>(reply.body).analysis.warnings
@@ -40,6 +42,33 @@ test "a report covers the nights that are asked for, each once" with scenarios {
     expect chosen.json_at("nights") == "[1,3]" and chosen.int_at("measurements.size") == 16
     expect red.get("{contest}/report?night=4").status() == 404
     expect host.get("{contest}/report").status() == 403
+  })
+}
+
+test "a report is its nights' measurements, end to end in the order that they ran" with scenarios {
+  with_server(() => {
+    host = sign_up("host")
+    contest = start_contest(host, nights: 4)
+    red = new_team(contest, "red")
+    for (night, plan) in [(4, "+++++++"), (1, screening), (3, "------- -------")] {
+      _ = submit(red, contest, night, plan)
+    }
+
+    for night in 1..=4 { _ = host.post("{contest}/nights/{night}/run", "") }
+    by_night = [1, 2, 3, 4].map(night => report_at(red, "{contest}/nights/{night}/report"))
+    expect by_night.map(found => found.measurements.size) == [8, 0, 2, 1]
+
+    cases: List<(Text, List<Night>)> = [
+      ("", [1, 3, 4]),
+      ("?night=4&night=2&night=1&night=4", [1, 4]),
+      ("?night=2", []),
+    ]
+    for (query, nights) in cases {
+      found = report_at(red, "{contest}/report{query}")
+      expect found.nights == nights
+      expect found.measurements == nights.flat_map(night => by_night[night - 1].measurements)
+      expect found.analysis == analyze(found.measurements)
+    }
   })
 }
 
