@@ -6,12 +6,25 @@ import ./production { Day }
 
 const march = Contest { name: "March", host_id: "host", nights: 2 }
 
-// Returns whether the rules let `user_id` make this edit.
-fn State.allows(self, user_id: Str, make_edit: fn(edit State)) -> Bool {
+const own_plans = "only a team changes its plans"
+const plan_is_fixed = "a plan is fixed once its night has run"
+const as_planned = "a team's trials are just its plan, in order"
+const is_final = "grinders and their results never change"
+const stays_run = "a shift that has run stays run"
+const own_choice = "only a team changes its choice, until the end"
+const at_the_end = "results wait until the contest is over"
+
+// Returns the first rule that `user_id` would break by this edit. The tests name that rule, so that
+// another one can't hide its loss.
+fn State.refusal(self, user_id: Str, make_edit: fn(edit State)) -> Text? {
   var after = copy self, tx = saved_state.fake_tx(user_id, Moment.epoch())
   make_edit(edit after)
   saved_state.run_rules(self, after, edit tx)
-  tx.broken_rule is none
+  tx.broken_rule.map(broken => "{broken.text()}")
+}
+
+fn State.allows(self, user_id: Str, make_edit: fn(edit State)) -> Bool {
+  @refusal(user_id, make_edit) is none
 }
 
 fn State.add_contests(edit self, count: Int) {
@@ -20,7 +33,8 @@ fn State.add_contests(edit self, count: Int) {
 
 test "a host has at most 1,000 contests" {
   expect State {}.allows("host", state => state.add_contests(1_000))
-  expect not State {}.allows("host", state => state.add_contests(1_001))
+  expect State {}.refusal("host", state => state.add_contests(1_001))
+    == "You host too many contests."
 }
 
 fn State.add_team(edit self, id: Str, account_id: Str) {
@@ -55,17 +69,17 @@ fn State.add_plan(edit self, team_id: Str, night: Int, owner: Str = "red") {
 test "only a team changes its plans" {
   before = with_two_teams()
   expect before.allows("red", state => state.add_plan("red", 1))
-  expect not before.allows("blue", state => state.add_plan("red", 1))
-  expect not before.allows("red", state => state.add_plan("red", 1, owner: "blue"))
-  expect not before.allows("host", state => state.add_plan("host", 1, owner: "host"))
+  expect before.refusal("blue", state => state.add_plan("red", 1)) == own_plans
+  expect before.refusal("red", state => state.add_plan("red", 1, owner: "blue")) == own_plans
+  expect before.refusal("host", state => state.add_plan("host", 1, owner: "host")) == own_plans
 }
 
 test "a plan is fixed once its night has run, and the night stays run" {
   var before = with_two_teams()
   before.contests.put("march", Contest { ..march, nights_run: 1 })
   expect before.allows("red", state => state.add_plan("red", 2))
-  expect not before.allows("red", state => state.add_plan("red", 1))
-  expect not before.allows("host", state => state.contests.put("march", march))
+  expect before.refusal("red", state => state.add_plan("red", 1)) == plan_is_fixed
+  expect before.refusal("host", state => state.contests.put("march", march)) == stays_run
 }
 
 fn State.add_run(edit self, team_id: Str, plan: Str, roughness: Int = 400) {
@@ -76,9 +90,9 @@ test "a team's trials are just its plan, in order" {
   var before = with_two_teams()
   before.add_plan("red", 1)
   expect before.allows("host", state => state.add_run("red", "------- +++++++"))
-  expect not before.allows("host", state => state.add_run("blue", "------- +++++++"))
+  expect before.refusal("host", state => state.add_run("blue", "------- +++++++")) == as_planned
   for other in ["+++++++ -------", "-------", "------- +++++++ -------"] {
-    expect not before.allows("host", state => state.add_run("red", other))
+    expect before.refusal("host", state => state.add_run("red", other)) == as_planned
   }
 }
 
@@ -87,8 +101,9 @@ test "grinders and measurements never change" {
   before.add_plan("red", 1)
   before.add_run("red", "------- +++++++")
   before.grinders.put("march", Grinder { causes: [], warming: 5 })
-  expect not before.allows("host", state => state.add_run("red", "------- +++++++", roughness: 1))
-  expect not before.allows("host", state => state.grinders.remove("march"))
+  expect before.refusal("host", state => state.add_run("red", "------- +++++++", roughness: 1))
+    == is_final
+  expect before.refusal("host", state => state.grinders.remove("march")) == is_final
 }
 
 const finished = Contest { ..march, nights_run: 2, is_over: true }
@@ -100,20 +115,20 @@ fn State.add_choice(edit self, owner: Str = "red") {
 test "only a team changes its choice, until the end" {
   var before = with_two_teams()
   expect before.allows("red", state => state.add_choice())
-  expect not before.allows("blue", state => state.add_choice())
-  expect not before.allows("red", state => state.add_choice(owner: "blue"))
+  expect before.refusal("blue", state => state.add_choice()) == own_choice
+  expect before.refusal("red", state => state.add_choice(owner: "blue")) == own_choice
   before.contests.put("march", finished)
-  expect not before.allows("red", state => state.add_choice())
+  expect before.refusal("red", state => state.add_choice()) == own_choice
 }
 
 test "results wait until the contest is over, and then both are final" {
   var before = with_two_teams(), rng = random.new(1)
   results = Day(Grinder { causes: [], warming: 5 }, edit rng).results([], [])
-  expect not before.allows("host", state => state.results.put("march", results))
+  expect before.refusal("host", state => state.results.put("march", results)) == at_the_end
   before.contests.put("march", finished)
   expect before.allows("host", state => state.results.put("march", results))
   before.results.put("march", results)
-  expect not before.allows("host", state => state.results.remove("march"))
+  expect before.refusal("host", state => state.results.remove("march")) == is_final
   reopened = Contest { ..finished, is_over: false }
-  expect not before.allows("host", state => state.contests.put("march", reopened))
+  expect before.refusal("host", state => state.contests.put("march", reopened)) == stays_run
 }
