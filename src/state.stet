@@ -63,6 +63,23 @@ pub State is saved_state.Stored {
     // A new table won't compile until it's listed here.
     State { contests, teams, plans, runs, grinders, choices, results } = after
 
+    same_terms = contests.all_changes(before.contests, (id, earlier, later) => {
+      contest = later else return false
+      original = earlier else return contest.host_id == tx.user_id and grinders.has(id)
+      contest.host_id == original.host_id and contest.nights == original.nights
+    })
+
+    kept_same_terms =
+      tx.keeps_rule("a contest keeps the host and the nights it began with", same_terms)
+    proved require kept_same_terms
+
+    own_entry = teams.all_changes(before.teams, ((id, team_id), earlier, _) => {
+      earlier is none and team_id == tx.user_id and contests.get(id)?.is_over == false
+    })
+
+    kept_own_entry = tx.keeps_rule("a team enters itself before the end, and stays", own_entry)
+    proved require kept_own_entry
+
     own_plans = plans.all_changes(before.plans, ((id, team_id, _), _, plan) => {
       team_id == tx.user_id and teams.has((id, team_id)) and (plan?.owner else team_id) == team_id
     })

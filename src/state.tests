@@ -5,7 +5,11 @@ import ./designs { measured, setup, setups }
 import ./production { Day }
 
 const march = Contest { name: "March", host_id: "host", nights: 2 }
+const finished = Contest { ..march, nights_run: 2, is_over: true }
+const machine = Grinder { causes: [], warming: 5 }
 
+const same_terms = "a contest keeps the host and the nights it began with"
+const own_entry = "a team enters itself before the end, and stays"
 const own_plans = "only a team changes its plans"
 const plan_is_fixed = "a plan is fixed once its night has run"
 const as_planned = "a team's trials are just its plan, in order"
@@ -27,8 +31,13 @@ fn State.allows(self, user_id: Str, make_edit: fn(edit State)) -> Bool {
   @refusal(user_id, make_edit) is none
 }
 
+fn State.add_contest(edit self, id: Str) {
+  @contests.put(id, march)
+  @grinders.put(id, machine)
+}
+
 fn State.add_contests(edit self, count: Int) {
-  for number in 0..count { @contests.put("{number}", march) }
+  for number in 0..count { @add_contest("{number}") }
 }
 
 test "a host has at most 1,000 contests" {
@@ -42,23 +51,61 @@ fn State.add_team(edit self, id: Str, account_id: Str) {
 }
 
 test "an account enters at most 1,000 contests" {
+  var before = State {}
   count = each(1_000, 1_001)
-  is_allowed = State {}.allows("red", state => for id in 0..count { state.add_team("{id}", "red") })
+  before.add_contests(count)
+  is_allowed = before.allows("red", state => for id in 0..count { state.add_team("{id}", "red") })
   expect is_allowed == (count == 1_000)
 }
 
 test "a contest has at most 100 teams" {
   var before = State {}
   count = each(99, 100)
+  before.add_contest("march")
   for number in 0..count { before.add_team("march", "{number}") }
   expect before.allows("red", state => state.add_team("march", "red")) == (count == 99)
 }
 
 fn with_two_teams() -> State {
   var state = State {}
-  state.contests.put("march", march)
+  state.add_contest("march")
   for team_id in ["red", "blue"] { state.add_team("march", team_id) }
   state
+}
+
+test "a contest begins with its own host and a grinder" {
+  expect State {}.allows("host", state => state.add_contest("march"))
+  expect State {}.refusal("red", state => state.add_contest("march")) == same_terms
+  expect State {}.refusal("host", state => state.contests.put("march", march)) == same_terms
+}
+
+test "a contest keeps its host and its nights, and is never removed" {
+  before = with_two_teams()
+  changed = each(
+    Contest { ..march, host_id: "red" },
+    Contest { ..march, nights: 1 },
+    Contest { ..march, nights: 3 },
+  )
+  user_id = each("host", "red", "")
+  expect before.refusal(user_id, state => state.contests.put("march", changed)) == same_terms
+  expect before.refusal(user_id, state => state.contests.remove("march")) == same_terms
+}
+
+test "a team enters itself, in a contest that's under way" {
+  var before = with_two_teams()
+  expect before.allows("green", state => state.add_team("march", "green"))
+  expect before.refusal("host", state => state.add_team("march", "green")) == own_entry
+  expect before.refusal("green", state => state.add_team("april", "green")) == own_entry
+  before.contests.put("march", finished)
+  expect before.refusal("green", state => state.add_team("march", "green")) == own_entry
+}
+
+test "nobody removes or renames a team" {
+  before = with_two_teams()
+  user_id = each("host", "red", "")
+  red = ("march", "red")
+  expect before.refusal(user_id, state => state.teams.remove(red)) == own_entry
+  expect before.refusal(user_id, state => state.teams.put(red, Team { name: "pink" })) == own_entry
 }
 
 fn State.add_plan(edit self, team_id: Str, night: Int, owner: Str = "red") {
@@ -100,13 +147,10 @@ test "grinders and measurements never change" {
   var before = with_two_teams()
   before.add_plan("red", 1)
   before.add_run("red", "------- +++++++")
-  before.grinders.put("march", Grinder { causes: [], warming: 5 })
   expect before.refusal("host", state => state.add_run("red", "------- +++++++", roughness: 1))
     == is_final
   expect before.refusal("host", state => state.grinders.remove("march")) == is_final
 }
-
-const finished = Contest { ..march, nights_run: 2, is_over: true }
 
 fn State.add_choice(edit self, owner: Str = "red") {
   @choices.put(("march", "red"), Private(owner, setup("+++++++")))
@@ -123,7 +167,7 @@ test "only a team changes its choice, until the end" {
 
 test "results wait until the contest is over, and then both are final" {
   var before = with_two_teams(), rng = random.new(1)
-  results = Day(Grinder { causes: [], warming: 5 }, edit rng).results([], [])
+  results = Day(machine, edit rng).results([], [])
   expect before.refusal("host", state => state.results.put("march", results)) == at_the_end
   before.contests.put("march", finished)
   expect before.allows("host", state => state.results.put("march", results))
