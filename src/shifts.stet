@@ -64,9 +64,16 @@ pub fn run_night(edit state: State, id: Str) {
   var contest = state.contests.get(id) else panic("the caller has found the contest")
   night = contest.next_night() else panic("the caller has checked that a night is left")
   machine = state.grinder(id)
-  for (_, team_id) in state.teams.all().under(id).keys() {
+  team_keys = state.teams.keys_in(:under(id))
+  for done, (_, team_id) in team_keys {
     invariant every key: (Text, Text, Int) {
-      state.runs.row(key) == (old state).runs.row(key) or state.ran_as_planned(key)
+      identical(state.runs.row(key), (old state).runs.row(key))
+        or (key.0 == id and key.2 == night and state.ran_as_planned(key))
+    }
+
+    invariant every at in 0..done {
+      key = (id, team_keys[at].1, night)
+      state.plans.row(key) is none or state.ran_as_planned(key)
     }
 
     stored = state.plans.get((id, team_id, night)) else continue

@@ -88,11 +88,19 @@ pub State is saved_state.Stored {
     proved require kept_own_plans
 
     in_time = plans.all_changes(before.plans, ((id, _, night), _, _) => {
-      before.contests.get(id) is some(contest) and night > contest.nights_run
+      before.contests.get(id) is some(contest)
+        and night > contest.nights_run
+        and night > after.nights_run(id)
     })
 
     kept_in_time = tx.keeps_rule("a plan is fixed once its night has run", in_time)
     proved require kept_in_time
+
+    is_final = runs.all_old_rows(before.runs, _ => false)
+      and grinders.all_old_rows(before.grinders, _ => false)
+      and results.all_old_rows(before.results, _ => false)
+    kept_is_final = tx.keeps_rule("grinders and their results never change", is_final)
+    proved require kept_is_final
 
     as_planned = runs.all_changes(before.runs, (key, _, run) => {
       reader = private_rows.read_as(key.1)
@@ -104,11 +112,21 @@ pub State is saved_state.Stored {
     kept_as_planned = tx.keeps_rule("a team's trials are just its plan, in order", as_planned)
     proved require kept_as_planned
 
-    is_final = runs.all_old_rows(before.runs, _ => false)
-      and grinders.all_old_rows(before.grinders, _ => false)
-      and results.all_old_rows(before.results, _ => false)
-    kept_is_final = tx.keeps_rule("grinders and their results never change", is_final)
-    proved require kept_is_final
+    in_turn = runs.all_changes(before.runs, ((id, _, night), _, _) => {
+      night == before.nights_run(id) + 1 and night == after.nights_run(id)
+    })
+
+    kept_in_turn = tx.keeps_rule("trials run only on the night that passes", in_turn)
+    proved require kept_in_turn
+
+    all_run = contests.all_changes(before.contests, (id, _, _) => {
+      night = after.nights_run(id)
+      night <= before.nights_run(id)
+        or (night == before.nights_run(id) + 1 and after.has_run_every_plan(id, night))
+    })
+
+    kept_all_run = tx.keeps_rule("nights pass one by one, and each runs every plan", all_run)
+    proved require kept_all_run
 
     moves_on = contests.all_changes(before.contests, (_, earlier, later) => {
       later is some(contest)
@@ -151,8 +169,34 @@ pub State is saved_state.Stored {
       ),
       message: "This contest is full.",
     )
+
+    // Together, those rules keep this true of all the rows, and not just those that have changed.
+    if not tx.skips_proof {
+      proved require if before.has_run_just_its_plans() { after.has_run_just_its_plans() }
+    }
   }
 }
+
+fn State.nights_run(self, id: Str) -> Int { @contests.get(id)?.nights_run else 0 }
+
+fn State.has_run_every_plan(self, id: Str, night: Int) -> Bool {
+  @teams.keys_in(:under(id)).all(((_, team_id)) => {
+    @runs.has((id, team_id, night)) or not @plans.has((id, team_id, night))
+  })
+}
+
+// Every plan for a night that has passed was run as it was submitted, and nothing else was run.
+spec fn State.has_run_just_its_plans(self) -> Bool {
+  every key: (Text, Text, Int) {
+    (id, team_id, night) = key
+    is_planned = @plans.row(key) is not none
+    has_passed = night <= (@contests.row(id)?.nights_run else 0)
+    (if is_planned { @teams.row((id, team_id)) is not none })
+      and if is_planned and has_passed { @ran_as_planned(key) } else { @runs.row(key) is none }
+  }
+}
+
+pub proof fn a_new_server_has_run_nothing() { claim State {}.has_run_just_its_plans() }
 
 pub spec fn State.ran_as_planned(self, key: (Text, Text, Int)) -> Bool {
   reader = private_rows.read_as(key.1)

@@ -13,6 +13,8 @@ const own_entry = "a team enters itself before the end, and stays"
 const own_plans = "only a team changes its plans"
 const plan_is_fixed = "a plan is fixed once its night has run"
 const as_planned = "a team's trials are just its plan, in order"
+const in_turn = "trials run only on the night that passes"
+const all_run = "nights pass one by one, and each runs every plan"
 const is_final = "grinders and their results never change"
 const stays_run = "a shift that has run stays run"
 const own_choice = "only a team changes its choice, until the end"
@@ -108,8 +110,10 @@ test "nobody removes or renames a team" {
   expect before.refusal(user_id, state => state.teams.put(red, Team { name: "pink" })) == own_entry
 }
 
+const two_trials = "------- +++++++"
+
 fn State.add_plan(edit self, team_id: Str, night: Int, owner: Str = "red") {
-  plan: Plan = setups("------- +++++++")
+  plan: Plan = setups(two_trials)
   @plans.put(("march", team_id, night), Private(owner, plan))
 }
 
@@ -129,27 +133,79 @@ test "a plan is fixed once its night has run, and the night stays run" {
   expect before.refusal("host", state => state.contests.put("march", march)) == stays_run
 }
 
-fn State.add_run(edit self, team_id: Str, plan: Str, roughness: Int = 400) {
-  @runs.put(("march", team_id, 1), Private(team_id, measured(plan, (_, _) => roughness)))
+fn State.pass_night(edit self, night: Size) {
+  @contests.put("march", Contest { ..march, nights_run: night })
+}
+
+test "a plan can't change as its night passes" {
+  refusal = with_two_teams().refusal("red", state => {
+    state.add_plan("red", 1)
+    state.pass_night(1)
+  })
+
+  expect refusal == plan_is_fixed
+}
+
+fn State.add_run(edit self, team_id: Str, plan: Str, night: Int = 1, roughness: Int = 500) {
+  @runs.put(("march", team_id, night), Private(team_id, measured(plan, (_, _) => roughness)))
+}
+
+// Returns the rule that's broken if the first night passes, and this is the only run that's saved.
+fn State.refusal_of_run(self, team_id: Str, plan: Str, night: Int = 1) -> Text? {
+  @refusal("host", state => {
+    state.add_run(team_id, plan, night)
+    state.pass_night(1)
+  })
 }
 
 test "a team's trials are just its plan, in order" {
   var before = with_two_teams()
   before.add_plan("red", 1)
-  expect before.allows("host", state => state.add_run("red", "------- +++++++"))
-  expect before.refusal("host", state => state.add_run("blue", "------- +++++++")) == as_planned
+  expect before.refusal_of_run("red", two_trials) is none
+  expect before.refusal_of_run("blue", two_trials) == as_planned
   for other in ["+++++++ -------", "-------", "------- +++++++ -------"] {
-    expect before.refusal("host", state => state.add_run("red", other)) == as_planned
+    expect before.refusal_of_run("red", other) == as_planned
   }
+}
+
+test "trials run only on the night that passes" {
+  var before = with_two_teams()
+  for night in [1, 2] { before.add_plan("red", night) }
+  expect before.refusal("red", state => state.add_run("red", two_trials)) == in_turn
+  expect before.refusal_of_run("red", two_trials, night: 2) == in_turn
+  before.pass_night(1)
+  expect before.refusal("host", state => state.add_run("red", two_trials)) == in_turn
+}
+
+test "a night that passes runs every plan for it" {
+  var before = with_two_teams()
+  for team_id in ["red", "blue"] { before.add_plan(team_id, 1, owner: team_id) }
+  expect before.refusal("host", state => state.pass_night(1)) == all_run
+  expect before.refusal_of_run(each("red", "blue"), two_trials) == all_run
+  expect before.allows("host", state => {
+    for team_id in ["red", "blue"] { state.add_run(team_id, two_trials) }
+    state.pass_night(1)
+  })
+}
+
+test "a night with no plans passes, but none is skipped" {
+  var before = with_two_teams()
+  expect before.allows("host", state => state.pass_night(1))
+  before.add_plan("red", 1)
+  expect before.refusal("host", state => state.pass_night(2)) == all_run
 }
 
 test "grinders and measurements never change" {
   var before = with_two_teams()
   before.add_plan("red", 1)
-  before.add_run("red", "------- +++++++")
-  expect before.refusal("host", state => state.add_run("red", "------- +++++++", roughness: 1))
+  before.add_run("red", two_trials)
+  before.pass_night(1)
+  expect before.refusal("host", state => state.add_run("red", two_trials, roughness: 501))
     == is_final
+  expect before.refusal("host", state => state.runs.remove(("march", "red", 1))) == is_final
   expect before.refusal("host", state => state.grinders.remove("march")) == is_final
+  other = Grinder { ..machine, warming: 6 }
+  expect before.refusal("host", state => state.grinders.put("march", other)) == is_final
 }
 
 fn State.add_choice(edit self, owner: Str = "red") {
