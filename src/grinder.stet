@@ -1,6 +1,6 @@
 // The invented machine. All of its lengths are in nanometers.
 import random { Rng }
-import ./effects { Effect }
+import ./effects { Effect, sign }
 import ./trials { Measurement, Plan, Setting, Setup, Slot }
 
 const middle_roughness = 500
@@ -46,6 +46,9 @@ fn either_way(edit rng: Rng, least: Swing, most: Swing) -> Swing {
 
 // The roughness that this setup gives on average.
 pub fn Grinder.roughness(self, setup: Setup, slot: Slot) -> Int {
+  claim result
+    == 500 + @warming * (slot - 1) + @causes.sum(cause => sign(cause.effect, setup) * cause.swing)
+
   middle_roughness
     + @warming * (slot - 1)
     + @causes.sum(cause => if cause.effect.is_high(setup) { cause.swing } else { -cause.swing })
@@ -58,15 +61,18 @@ pub fn scatter(edit rng: Rng, spread: Size) -> Int {
   rng.between(-spread, spread) + rng.between(-spread, spread) + rng.between(-spread, spread)
 }
 
+// Whether this grinder could have given these measurements, allowing for noise.
+pub fn Grinder.explains(self, measurements: [Measurement]) -> Bool {
+  measurements.all(trial => (trial.roughness - @roughness(trial.setup, trial.slot)).abs() <= 24)
+}
+
 // Runs one team's night, starting from a cold machine.
 pub fn Grinder.run(self, plan: Plan, edit rng: Rng) -> List<Measurement> {
   claim result.size == plan.size and result.size <= 8
   claim every at, trial in result { trial.setup == plan[at] and trial.slot == at + 1 }
 
   // The order isn't just a label: each trial was ground as warm as its place says.
-  claim every trial in result {
-    (trial.roughness - @roughness(trial.setup, trial.slot)).abs() <= 24
-  }
+  claim @explains(result)
 
   var measurements = List<Measurement>()
   for at, setup in plan {

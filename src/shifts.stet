@@ -68,7 +68,10 @@ pub fn run_night(edit state: State, id: Str) {
   for done, (_, team_id) in team_keys {
     invariant every key: (Text, Text, Int) {
       identical(state.runs.row(key), (old state).runs.row(key))
-        or (key.0 == id and key.2 == night and state.ran_as_planned(key))
+        or (key.0 == id
+          and key.2 == night
+          and state.ran_as_planned(key)
+          and state.ran_on_its_grinder(key))
     }
 
     invariant every at in 0..done {

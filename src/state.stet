@@ -112,6 +112,16 @@ pub State is saved_state.Stored {
     kept_as_planned = tx.keeps_rule("a team's trials are just its plan, in order", as_planned)
     proved require kept_as_planned
 
+    same_grinder = runs.all_changes(before.runs, ((id, team_id, _), _, run) => {
+      run?.read(private_rows.read_as(team_id)) is some(trials)
+        and grinders.get(id) is some(machine)
+        and machine.explains(trials)
+    })
+
+    kept_same_grinder =
+      tx.keeps_rule("every team's trials run on the contest's grinder", same_grinder)
+    proved require kept_same_grinder
+
     in_turn = runs.all_changes(before.runs, ((id, _, night), _, _) => {
       night == before.nights_run(id) + 1 and night == after.nights_run(id)
     })
@@ -203,4 +213,10 @@ pub spec fn State.ran_as_planned(self, key: (Text, Text, Int)) -> Bool {
   @runs.row(key)?.read(reader) is some(trials)
     and @plans.row(key)?.read(reader) is some(plan)
     and follows_plan(trials, plan)
+}
+
+pub spec fn State.ran_on_its_grinder(self, key: (Text, Text, Int)) -> Bool {
+  @runs.row(key)?.read(private_rows.read_as(key.1)) is some(trials)
+    and @grinders.row(key.0) is some(machine)
+    and machine.explains(trials)
 }

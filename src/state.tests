@@ -13,6 +13,7 @@ const own_entry = "a team enters itself before the end, and stays"
 const own_plans = "only a team changes its plans"
 const plan_is_fixed = "a plan is fixed once its night has run"
 const as_planned = "a team's trials are just its plan, in order"
+const same_grinder = "every team's trials run on the contest's grinder"
 const in_turn = "trials run only on the night that passes"
 const all_run = "nights pass one by one, and each runs every plan"
 const is_final = "grinders and their results never change"
@@ -166,6 +167,19 @@ test "a team's trials are just its plan, in order" {
   for other in ["+++++++ -------", "-------", "------- +++++++ -------"] {
     expect before.refusal_of_run("red", other) == as_planned
   }
+}
+
+// The contest's grinder gives 500 nm and then 505 nm.
+test "measurements are within 24 nm of what the contest's own grinder gives" {
+  var before = with_two_teams()
+  before.add_plan("red", 1)
+  roughness = each(480, 481, 524, 525)
+  refusal = before.refusal("host", state => {
+    state.add_run("red", two_trials, roughness: roughness)
+    state.pass_night(1)
+  })
+
+  expect refusal == if roughness is 481 | 524 { none } else { some(same_grinder) }
 }
 
 test "trials run only on the night that passes" {
