@@ -33,3 +33,7 @@ pub fn plan_body(plan: Str) -> Text {
 pub fn submit(team: TestClient, contest: Str, night: Int, plan: Str) -> Reply {
   team.put("{contest}/nights/{night}/plan", plan_body(plan))
 }
+
+pub fn choose(team: TestClient, contest: Str, signs: Str) -> Reply {
+  team.put("{contest}/choice", json.object().put("setup", signs).finish())
+}

@@ -3,7 +3,7 @@ import tasks
 import server/scenarios { TestClient, kill, move_clock, start, wait }
 import ./designs { foldover, screening }
 import ./production { Results }
-import ./scenes { new_team, sign_up, start_contest, submit, with_server }
+import ./scenes { choose, new_team, sign_up, start_contest, submit, with_server }
 import ./trials { Measurement, Setup, all_setups }
 
 fn trials_run(team: TestClient, contest: Str, night: Int) -> Text {
@@ -119,6 +119,27 @@ fn predict(results: Results, setup: Setup, slot: Int) -> Int {
   500 + doubled / 2 + results.warming_nm_per_trial * (slot - 1)
 }
 
+fn explains(results: Results, team: TestClient, contest: Str) -> Bool {
+  measured = json.decode<List<Measurement>>(team.get("{contest}/report").json_at("measurements"))
+  measured.all(trial => (trial.roughness - predict(results, trial.setup, trial.slot)).abs() <= 24)
+}
+
+// The mean of a setup's rejects over all possible days. A ring scatters by the sum of three numbers
+// from -40 to 40, and the machine is fully warm after 175 rings. One day's count has a standard
+// deviation of at most 23.
+fn expected_rejects(results: Results, setup: Setup) -> Int {
+  var ways = 0
+  for slot in 1..=8 {
+    rings = if slot < 8 { 25 } else { 1_825 }
+    margin = results.limit_nm - predict(results, setup, slot)
+    for first_two in -80..=80 {
+      ways += rings * (81 - first_two.abs()) * (40 + first_two - margin).clamp(0, 81)
+    }
+  }
+
+  ways / 81.pow(3)
+}
+
 test "the grinder that's revealed explains every team's measurements" with scenarios {
   with_server(() => {
     host = sign_up("host")
@@ -134,12 +155,51 @@ test "the grinder that's revealed explains every team's measurements" with scena
     expect all_setups().map(setup => predict(results, setup, 1)).min()
       == predict(results, results.best_setup, 1)
     for team in teams {
-      measured =
-        json.decode<List<Measurement>>(team.get("{contest}/report").json_at("measurements"))
-      expect measured.size == 16
-      expect measured.all(
-        trial => (trial.roughness - predict(results, trial.setup, trial.slot)).abs() <= 24
-      )
+      expect team.get("{contest}/report").int_at("measurements.size") == 16
+      expect explains(results, team, contest)
+    }
+  })
+}
+
+// Plays a contest of one night, in which each team makes the choice that's beside its name.
+fn play_contest(host: TestClient, teams: [(Text, TestClient, Text?)]) -> Text {
+  contest = start_contest(host, nights: 1)
+  for (name, team, choice) in teams {
+    _ = team.post("{contest}/teams", json.object().put("name", name).finish())
+    _ = submit(team, contest, 1, screening)
+    if choice is some(signs) { expect choose(team, contest, signs).status() == 200 }
+  }
+
+  _ = host.post("{contest}/nights/1/run", "")
+  contest
+}
+
+test "each team is scored on its own choice in that contest, on that contest's grinder"
+    with scenarios {
+  with_server(() => {
+    host = sign_up("host")
+    (ann, bo, cy, di) = (sign_up("ann"), sign_up("bo"), sign_up("cy"), sign_up("di"))
+
+    // The teams' names aren't in the order of their accounts, and both contests are open at once.
+    march = play_contest(host, [
+      ("c", ann, "+++++++"),
+      ("d", bo, none),
+      ("a", cy, "-------"),
+      ("b", di, "+-+-+-+"),
+    ])
+    april = play_contest(host, [("a", ann, none), ("b", bo, "++--++-"), ("c", cy, "-+-+-+-")])
+    for (contest, scored, unscored) in [
+      (march, "a -------, b +-+-+-+, c +++++++", "d"),
+      (april, "b ++--++-, c -+-+-+-", "a"),
+    ] {
+      _ = host.post("{contest}/production-day", "")
+      results = json.decode<Results>(host.get("{contest}/results").body)
+      expect results.standings.map(row => "{row.team} {row.setup}").sorted().join(", ") == scored
+      expect results.unscored_teams == [unscored]
+      expect explains(results, ann, contest)
+      for row in results.standings {
+        expect (row.rejects - expected_rejects(results, row.setup)).abs() <= 100
+      }
     }
   })
 }

@@ -12,7 +12,7 @@ data Joined is Json { token: Text }
 data Contest is Json { id: Text }
 data Trial { setup: Text }
 data Report is Json { measurements: List<Trial> }
-data Standing { rejects: Int }
+data Standing { team: Text, setup: Text, rejects: Int }
 data Results is Json { standings: List<Standing>, best_rejects: Int }
 
 const team_count = 100
@@ -39,8 +39,12 @@ fn sign_up(name: Str) -> web.Client {
 // A month of trials, which is different for each team.
 fn trials_of(team_number: Int) -> List<Text> {
   var rng = random.new(team_number)
-  List.filled_by(8 * nights, _ => rng.below(128).to_radix(2, 7).replace("0", "-").replace("1", "+"))
+  List.filled_by(8 * nights, _ => signs_of(rng.below(128)))
 }
+
+fn name_of(team_number: Int) -> Text { "{team_number.zero_pad(2)}{"🔧".repeat(78)}" }
+
+fn signs_of(bits: Int) -> Text { bits.to_radix(2, 7).replace("0", "-").replace("1", "+") }
 
 fn put(team: web.Client, path: Url, body: Str) {
   _ = team.request(path, web.Request { method: "PUT", body: :json(body) })
@@ -56,7 +60,7 @@ fn main() {
   var teams = List<web.Client>()
   for number in 0..team_count {
     team = sign_up("team{number}")
-    name = "{number.zero_pad(2)}{"🔧".repeat(78)}"
+    name = name_of(number)
     _ = team.post_json<Contest>("/contests/{id}/teams", json.object().put("name", name).finish())
     trials = trials_of(number)
     for night in 1..=nights {
@@ -64,7 +68,8 @@ fn main() {
       put(team, "/contests/{id}/nights/{night}/plan", json.object().put("trials", plan).finish())
     }
 
-    put(team, "/contests/{id}/choice", json.object().put("setup", trials[0]).finish())
+    // No two teams choose the same setup.
+    put(team, "/contests/{id}/choice", json.object().put("setup", signs_of(number)).finish())
     teams.push(team)
   }
 
@@ -88,6 +93,11 @@ fn main() {
   scores = results.standings.map(standing => standing.rejects)
   if scores.size != team_count or not scores.is_sorted() or scores[0] < results.best_rejects {
     panic("the standings are wrong")
+  }
+
+  for number in 0..team_count {
+    standing = results.standings.first_where(row => row.team == name_of(number))
+    if standing?.setup != signs_of(number) { panic("a team wasn't scored on its own choice") }
   }
 
   // On Windows, :term is a kill.
