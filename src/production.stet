@@ -83,7 +83,15 @@ pub data Results is Json {
   warming_nm_per_trial: Int,
 }
 
+pub fn Results.lists(self, team: Str, choice: Setup?) -> Bool {
+  setup = choice else return @unscored_teams.has(team)
+  @standings.any(standing => standing.team == team and standing.setup == setup)
+}
+
 pub fn Day.results(self, entries: [Entry], take unscored_teams: List<Text>) -> Results {
+  claim result.standings.size == entries.size and result.unscored_teams == old unscored_teams
+  claim every entry in entries { result.lists(entry.team, entry.setup) }
+
   causes = @grinder.causes.sorted_by(cause => -cause.swing.abs())
   Results {
     standings: @standings(entries),

@@ -93,7 +93,12 @@ pub fn run_night(edit state: State, id: Str) {
 pub fn run_production(edit state: State, id: Str) {
   var contest = state.contests.get(id) else panic("the caller has found the contest")
   var entries = List<Entry>(), unscored = List<Text>()
-  for (key, team) in state.teams.all().under(id).to_list() {
+  team_keys = state.teams.keys_in(:under(id))
+  for done, key in team_keys {
+    invariant entries.size + unscored.size == done
+    invariant every at in 0..done { is_collected(state, team_keys[at], entries, unscored) }
+
+    team = state.teams.get(key) else panic("its key was just found")
     if state.choices.get(key) is some(stored) {
       setup = stored.read(private_rows.read_as(key.1)) else panic("a choice belongs to its team")
       entries.push(Entry { team: team.name, setup })
@@ -108,6 +113,13 @@ pub fn run_production(edit state: State, id: Str) {
   contest.next_shift = none
   contest.is_over = true
   state.contests.put(id, contest)
+}
+
+spec fn is_collected(state: State, key: (Text, Text), entries: [Entry], unscored: [Text]) -> Bool {
+  team = state.teams.row(key) else return false
+  setup =
+    state.choices.row(key)?.read(private_rows.read_as(key.1)) else return unscored.has(team.name)
+  any entry in entries { entry.team == team.name and entry.setup == setup }
 }
 
 fn fresh_rng() -> Rng { random.new(Random.bytes(8).load_le64(0)) }

@@ -149,6 +149,7 @@ pub State is saved_state.Stored {
 
     own_choice = choices.all_changes(before.choices, ((id, team_id), _, choice) => {
       team_id == tx.user_id
+        and teams.has((id, team_id))
         and (choice?.owner else team_id) == team_id
         and before.contests.get(id)?.is_over == false
     })
@@ -160,6 +161,20 @@ pub State is saved_state.Stored {
       results.all_changes(before.results, (id, _, _) => contests.get(id)?.is_over == true)
     kept_at_the_end = tx.keeps_rule("results wait until the contest is over", at_the_end)
     proved require kept_at_the_end
+
+    has_results = contests.all_changes(
+      before.contests,
+      (id, _, later) => later?.is_over != true or results.has(id),
+    )
+    kept_has_results = tx.keeps_rule("a contest ends with its results", has_results)
+    proved require kept_has_results
+
+    as_chosen = results.all_changes(
+      before.results,
+      (id, _, saved) => saved is some(scores) and after.lists_every_team(id, scores),
+    )
+    kept_as_chosen = tx.keeps_rule("each team is scored on its own choice", as_chosen)
+    proved require kept_as_chosen
 
     tx.guard_rule(
       "a host's contests are limited",
@@ -192,6 +207,16 @@ fn State.nights_run(self, id: Str) -> Int { @contests.get(id)?.nights_run else 0
 fn State.has_run_every_plan(self, id: Str, night: Int) -> Bool {
   @teams.keys_in(:under(id)).all(((_, team_id)) => {
     @runs.has((id, team_id, night)) or not @plans.has((id, team_id, night))
+  })
+}
+
+// The results have one line for each team, with the setup that it chose, or as unscored if it
+// chose none. No two teams of a contest have the same name.
+fn State.lists_every_team(self, id: Str, results: Results) -> Bool {
+  team_keys = @teams.keys_in(:under(id))
+  results.standings.size + results.unscored_teams.size == team_keys.size and team_keys.all(key => {
+    choice = @choices.get(key)?.read(private_rows.read_as(key.1))
+    @teams.get(key) is some(team) and results.lists(team.name, choice)
   })
 }
 

@@ -2,7 +2,7 @@
 // would notice if a rule were weakened or removed.
 import random
 import ./designs { measured, setup, setups }
-import ./production { Day }
+import ./production { Day, Entry }
 
 const march = Contest { name: "March", host_id: "host", nights: 2 }
 const finished = Contest { ..march, nights_run: 2, is_over: true }
@@ -20,6 +20,8 @@ const is_final = "grinders and their results never change"
 const stays_run = "a shift that has run stays run"
 const own_choice = "only a team changes its choice, until the end"
 const at_the_end = "results wait until the contest is over"
+const has_results = "a contest ends with its results"
+const as_chosen = "each team is scored on its own choice"
 
 // Returns the first rule that `user_id` would break by this edit. The tests name that rule, so that
 // another one can't hide its loss.
@@ -222,8 +224,8 @@ test "grinders and measurements never change" {
   expect before.refusal("host", state => state.grinders.put("march", other)) == is_final
 }
 
-fn State.add_choice(edit self, owner: Str = "red") {
-  @choices.put(("march", "red"), Private(owner, setup("+++++++")))
+fn State.add_choice(edit self, team_id: Str = "red", owner: Str = "red", signs: Str = "+++++++") {
+  @choices.put(("march", team_id), Private(owner, setup(signs)))
 }
 
 test "only a team changes its choice, until the end" {
@@ -231,18 +233,55 @@ test "only a team changes its choice, until the end" {
   expect before.allows("red", state => state.add_choice())
   expect before.refusal("blue", state => state.add_choice()) == own_choice
   expect before.refusal("red", state => state.add_choice(owner: "blue")) == own_choice
+  expect before.refusal("host", state => state.add_choice("host", "host")) == own_choice
   before.contests.put("march", finished)
   expect before.refusal("red", state => state.add_choice()) == own_choice
 }
 
-test "results wait until the contest is over, and then both are final" {
-  var before = with_two_teams(), rng = random.new(1)
-  results = Day(machine, edit rng).results([], [])
+// Red has chosen all highs, blue all lows, and green nothing.
+fn before_production() -> State {
+  var state = with_two_teams()
+  state.add_team("march", "green")
+  state.add_choice("red", "red", "+++++++")
+  state.add_choice("blue", "blue", "-------")
+  state.pass_night(2)
+  state
+}
+
+// `scored` has each team's name and then its setup.
+fn results_of(scored: [(Text, Text)], take unscored: List<Text>) -> Results {
+  var rng = random.new(1)
+  entries = scored.map(((team, signs)) => Entry { team, setup: setup(signs) })
+  Day(machine, edit rng).results(entries, unscored)
+}
+
+const true_choices: List<(Text, Text)> = [("red", "+++++++"), ("blue", "-------")]
+
+fn State.end_with(edit self, take results: Results) {
+  @contests.put("march", finished)
+  @results.put("march", results)
+}
+
+test "a contest ends and gets its results together, and then both are final" {
+  var before = before_production()
+  results = results_of(true_choices, ["green"])
   expect before.refusal("host", state => state.results.put("march", results)) == at_the_end
-  before.contests.put("march", finished)
-  expect before.allows("host", state => state.results.put("march", results))
-  before.results.put("march", results)
+  expect before.refusal("host", state => state.contests.put("march", finished)) == has_results
+  expect before.allows("host", state => state.end_with(results))
+  before.end_with(results)
   expect before.refusal("host", state => state.results.remove("march")) == is_final
   reopened = Contest { ..finished, is_over: false }
   expect before.refusal("host", state => state.contests.put("march", reopened)) == stays_run
+}
+
+test "the results list each team once, with its own choice" {
+  wrong = each(
+    results_of([("red", "-------"), ("blue", "+++++++")], ["green"]),
+    results_of([("red", "+++++++")], ["blue", "green"]),
+    results_of(true_choices + [("green", "+++++++")], []),
+    results_of(true_choices + [("red", "-------")], ["green"]),
+    results_of(true_choices, []),
+    results_of(true_choices, ["green", "red"]),
+  )
+  expect before_production().refusal("host", state => state.end_with(wrong)) == as_chosen
 }
