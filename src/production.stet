@@ -19,6 +19,8 @@ pub type Day { grinder: Grinder, rings: List<Ring>, best: Setup, limit: Int }
 
 // The limit is set so that the best setup rejects about one ring in fifty.
 pub fn Day.new(take grinder: Grinder, edit rng: Rng) -> Day {
+  claim result.is_on(old grinder)
+
   best = all_setups().min_by(setup => grinder.roughness(setup, 1)) else panic("there are setups")
   limit = grinder.roughness(best, trials_per_night) + 2 * ring_spread
 
@@ -29,6 +31,10 @@ pub fn Day.new(take grinder: Grinder, edit rng: Rng) -> Day {
   })
 
   Day { grinder, rings, best, limit }
+}
+
+pub spec fn Day.is_on(self, grinder: Grinder) -> Bool {
+  identical(@grinder, grinder) and @rings.size == 2_000
 }
 
 pub fn Day.rejects(self, setup: Setup) -> Int {
@@ -58,6 +64,8 @@ pub fn Day.standings(self, entries: [Entry]) -> List<Standing> {
     standing.place == 1 + entries.count(rival => @rejects(rival.setup) < standing.rejects)
   }
 
+  claim are_ranked(result)
+
   scores = entries.map(entry => @rejects(entry.setup))
   standings = List.filled_by(entries.size, at => Standing {
     place: 1 + scores.count(score => score < scores[at]),
@@ -67,6 +75,41 @@ pub fn Day.standings(self, entries: [Entry]) -> List<Standing> {
   })
 
   standings.sorted_by(standing => standing.place)
+}
+
+fn favor_the_smoother(standings: [Standing], grinder: Grinder) -> Bool {
+  standings.all(one => standings.all(other => {
+    grinder.roughness(one.setup, 1) > grinder.roughness(other.setup, 1)
+      or (one.rejects <= other.rejects and one.place <= other.place)
+  }))
+}
+
+// Fewest rejects come first, and a team's place is one more than the number that beat it.
+spec fn are_ranked(standings: [Standing]) -> Bool {
+  (every at in 1..standings.size { standings[at - 1].place <= standings[at].place })
+    and every standing in standings {
+      standing.place == 1 + standings.count(rival => rival.rejects < standing.rejects)
+    }
+}
+
+proof fn ranking_favors_the_smoother(day: Day, standings: [Standing]) {
+  require are_ranked(standings)
+  require every standing in standings { standing.rejects == day.rejects(standing.setup) }
+  claim favor_the_smoother(standings, day.grinder)
+
+  prove every one in standings {
+    every other in standings {
+      if day.grinder.roughness(one.setup, 1) <= day.grinder.roughness(other.setup, 1) {
+        one.rejects <= other.rejects
+      }
+    }
+  }
+
+  prove every one in standings {
+    every other in standings {
+      if one.rejects <= other.rejects { one.place <= other.place }
+    }
+  }
 }
 
 pub data TrueEffect { effect: Effect, change_nm: Int }
@@ -88,9 +131,38 @@ pub fn Results.lists(self, team: Str, choice: Setup?) -> Bool {
   @standings.any(standing => standing.team == team and standing.setup == setup)
 }
 
+// Whether these results reveal this grinder, and never put a rougher setup ahead of a smoother one.
+pub fn Results.agree_with(self, grinder: Grinder) -> Bool {
+  @reveal_all_of(grinder) and favor_the_smoother(@standings, grinder)
+}
+
+fn Results.reveal_all_of(self, grinder: Grinder) -> Bool {
+  @warming_nm_per_trial == grinder.warming
+    and @true_effects.size == grinder.causes.size
+    and grinder.causes.all(
+      cause => @true_effects.any(
+        known => known.effect == cause.effect and known.change_nm == 2 * cause.swing
+      )
+    )
+}
+
+// Every score is its setup's rejects on one and the same day of this grinder, and the places follow
+// from the scores. The day's rings aren't saved, so only a proof can tell.
+pub spec fn Results.count_a_day_on(self, grinder: Grinder) -> Bool {
+  are_ranked(@standings) and any day: Day {
+    day.is_on(grinder)
+      and @rings == day.rings.size
+      and @limit_nm == day.limit
+      and @best_rejects == day.rejects(@best_setup)
+      and every standing in @standings { standing.rejects == day.rejects(standing.setup) }
+  }
+}
+
 pub fn Day.results(self, entries: [Entry], take unscored_teams: List<Text>) -> Results {
   claim result.standings.size == entries.size and result.unscored_teams == old unscored_teams
   claim every entry in entries { result.lists(entry.team, entry.setup) }
+  claim result.agree_with(@grinder) by { ranking_favors_the_smoother(self, result.standings) }
+  claim if @rings.size == rings_per_day { result.count_a_day_on(@grinder) }
 
   causes = @grinder.causes.sorted_by(cause => -cause.swing.abs())
   Results {

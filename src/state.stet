@@ -176,6 +176,13 @@ pub State is saved_state.Stored {
     kept_as_chosen = tx.keeps_rule("each team is scored on its own choice", as_chosen)
     proved require kept_as_chosen
 
+    as_ground = results.all_changes(before.results, (id, _, saved) => {
+      saved is some(scores) and grinders.get(id) is some(machine) and scores.agree_with(machine)
+    })
+
+    kept_as_ground = tx.keeps_rule("results come from the contest's grinder", as_ground)
+    proved require kept_as_ground
+
     tx.guard_rule(
       "a host's contests are limited",
       contests.count_by(it => it.host, tx.user_id) <= max_contests_per_host,
@@ -195,8 +202,14 @@ pub State is saved_state.Stored {
       message: "This contest is full.",
     )
 
-    // Together, those rules keep this true of all the rows, and not just those that have changed.
+    // These are proved of every change too, though nothing checks them as the server runs.
     if not tx.skips_proof {
+      proved require every id: Text {
+        if before.results.row(id) is none and results.row(id) is some(scores) {
+          grinders.row(id) is some(machine) and scores.count_a_day_on(machine)
+        }
+      }
+
       proved require if before.has_run_just_its_plans() { after.has_run_just_its_plans() }
     }
   }

@@ -2,6 +2,7 @@
 // would notice if a rule were weakened or removed.
 import random
 import ./designs { measured, setup, setups }
+import ./grinder { Cause }
 import ./production { Day, Entry }
 
 const march = Contest { name: "March", host_id: "host", nights: 2 }
@@ -22,6 +23,7 @@ const own_choice = "only a team changes its choice, until the end"
 const at_the_end = "results wait until the contest is over"
 const has_results = "a contest ends with its results"
 const as_chosen = "each team is scored on its own choice"
+const as_ground = "results come from the contest's grinder"
 
 // Returns the first rule that `user_id` would break by this edit. The tests name that rule, so that
 // another one can't hide its loss.
@@ -249,10 +251,14 @@ fn before_production() -> State {
 }
 
 // `scored` has each team's name and then its setup.
-fn results_of(scored: [(Text, Text)], take unscored: List<Text>) -> Results {
+fn results_of(
+  scored: [(Text, Text)],
+  take unscored: List<Text>,
+  grinder: Grinder = machine,
+) -> Results {
   var rng = random.new(1)
   entries = scored.map(((team, signs)) => Entry { team, setup: setup(signs) })
-  Day(machine, edit rng).results(entries, unscored)
+  Day(grinder, edit rng).results(entries, unscored)
 }
 
 const true_choices: List<(Text, Text)> = [("red", "+++++++"), ("blue", "-------")]
@@ -284,4 +290,26 @@ test "the results list each team once, with its own choice" {
     results_of(true_choices, ["green", "red"]),
   )
   expect before_production().refusal("host", state => state.end_with(wrong)) == as_chosen
+}
+
+// A high wheel speed is smoother on this one, by twice `swing`.
+fn with_wheel(swing: Int) -> Grinder {
+  Grinder { ..machine, causes: [Cause { effect: :main(:wheel_speed), swing: -swing }] }
+}
+
+test "results come from the contest's grinder, and not another" {
+  var before = before_production()
+  before.grinders.put("march", with_wheel(30))
+  grinder = each(with_wheel(30), with_wheel(31), machine, Grinder { ..with_wheel(30), warming: 6 })
+  results = results_of(true_choices, ["green"], grinder)
+  expect before.refusal("host", state => state.end_with(results))
+    == if grinder == with_wheel(30) { none } else { some(as_ground) }
+}
+
+test "a rougher setup never comes out ahead" {
+  var before = before_production(), results = results_of(true_choices, ["green"], with_wheel(30))
+  before.grinders.put("march", with_wheel(30))
+  expect results.standings.map(row => row.team) == ["red", "blue"]
+  if each(true, false) { results.standings[1].rejects = 0 } else { results.standings[0].place = 3 }
+  expect before.refusal("host", state => state.end_with(results)) == as_ground
 }
