@@ -74,6 +74,9 @@ pub fn Grinder.run(self, plan: Plan, edit rng: Rng) -> List<Measurement> {
   // The order isn't just a label: each trial was ground as warm as its place says.
   claim @explains(result)
 
+  // A shift that failed on some grinders would tell the teams which kind they had.
+  claim never panics
+
   var measurements = List<Measurement>()
   for at, setup in plan {
     slot = at + 1

@@ -26,6 +26,10 @@ claim never uses private_rows.read_as except [
   state.State.rules,
 ]
 
+// No handler holds a grinder, even in shifts.stet.
+claim never uses state.State.grinder except [shifts.run_night, shifts.run_production]
+claim never uses state.State.add_grinder except [shifts.install_grinder]
+
 fn add_routes(edit router: http.Router<Text>) {
   accounts.add_routes(edit router)
   contests.add_routes(edit router)

@@ -54,13 +54,19 @@ fn start_production(caller: SignedIn<Text>, request: Request, id: Str) -> Respon
   })
 }
 
-pub fn install_grinder(edit state: State, id: Str) {
+// Only the next three functions handle a grinder (see main.stet). None has a result or can fail, so
+// the grinder can only get out through the rows that their claims let them change.
+pub fn install_grinder(edit state: State, id: Str) fails nothing {
+  claim state.differs_only_in_grinders(old state)
+
   var rng = fresh_rng()
   state.add_grinder(id, invent(edit rng))
 }
 
 // Runs every team's plan for the next night. A team that has no plan loses that night's trials.
-pub fn run_night(edit state: State, id: Str) {
+fn run_night(edit state: State, id: Str) fails nothing {
+  claim state.differs_only_by_a_night(old state, id)
+
   var contest = state.contests.get(id) else panic("the caller has found the contest")
   night = contest.next_night() else panic("the caller has checked that a night is left")
   machine = state.grinder(id)
@@ -90,7 +96,9 @@ pub fn run_night(edit state: State, id: Str) {
 }
 
 // Scores every team that has chosen a setup, and ends the contest.
-pub fn run_production(edit state: State, id: Str) {
+fn run_production(edit state: State, id: Str) fails nothing {
+  claim state.differs_only_by_the_end(old state, id)
+
   var contest = state.contests.get(id) else panic("the caller has found the contest")
   var entries = List<Entry>(), unscored = List<Text>()
   team_keys = state.teams.keys_in(:under(id))

@@ -258,3 +258,25 @@ pub spec fn State.ran_on_its_grinder(self, key: (Text, Text, Int)) -> Bool {
     and @grinders.row(key.0) is some(machine)
     and machine.explains(trials)
 }
+
+pub spec fn State.differs_only_in_grinders(self, was: State) -> Bool {
+  identical(self, State { ..was, grinders: @grinders })
+}
+
+// The contest has moved on by a night, and only the teams' runs have changed besides.
+pub spec fn State.differs_only_by_a_night(self, was: State, id: Str) -> Bool {
+  identical(self, State { ..was, contests: @contests, runs: @runs })
+    and @contests.differs_only_at(was.contests, id)
+    and @contests.row(id) is some(contest)
+    and was.contests.row(id) is some(earlier)
+    and contest.nights_run == earlier.nights_run + 1
+    and contest == Contest { ..earlier, nights_run: contest.nights_run }
+}
+
+// The contest is over, and only its results have changed besides.
+pub spec fn State.differs_only_by_the_end(self, was: State, id: Str) -> Bool {
+  identical(self, State { ..was, contests: @contests, results: @results })
+    and @contests.differs_only_at(was.contests, id)
+    and @results.differs_only_at(was.results, id)
+    and @contests.row(id)?.is_over == true
+}
