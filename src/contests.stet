@@ -4,7 +4,7 @@ import error
 import json { Json }
 import server/http { Created, Reply, Request, Response, SignedIn }
 import server/verbs { Verbs }
-import ./access
+import ./access { Viewer }
 import ./contest { Contest, Name, Night, Team }
 import ./shifts
 import ./state { State, database }
@@ -17,7 +17,7 @@ pub fn add_routes(edit router: http.Router<Text>) {
   router.write("POST /contests/:id/teams", enter)
 }
 
-data ContestView {
+pub data ContestView {
   id: Text,
   name: Text,
   nights: Int,
@@ -68,20 +68,24 @@ fn create(caller: SignedIn<Text>, request: Request, new: NewContest) -> Response
   })
 }
 
-data Listed { id: Text, name: Text }
-data ContestList is Json { contests: List<Listed> }
+pub data Listed { id: Text, name: Text }
+pub data ContestList is Json { contests: List<Listed> }
 
 fn list(caller: SignedIn<Text>, request: Request) -> ContestList {
-  database.read(request, state => {
-    viewer = access.viewer_for(caller)
-    listed =
-      viewer.contest_ids(state).map(id => Listed { id, name: viewer.contest(state, id).name })
-    ContestList { contests: listed.sorted_by(contest => contest.name[..]) }
-  })
+  database.read(request, state => contest_list(state, access.viewer_for(caller)))
+}
+
+pub fn contest_list(state: State, viewer: Viewer) -> ContestList {
+  listed = viewer.contest_ids(state).map(id => Listed { id, name: viewer.contest(state, id).name })
+  ContestList { contests: listed.sorted_by(contest => contest.name[..]) }
 }
 
 fn show(caller: SignedIn<Text>, request: Request, id: Str) -> ContestView {
-  database.read(request, state => view(state, id, access.viewer_for(caller).contest(state, id)))
+  database.read(request, state => overview(state, access.viewer_for(caller), id))
+}
+
+pub fn overview(state: State, viewer: Viewer, id: Str) -> ContestView {
+  view(state, id, viewer.contest(state, id))
 }
 
 data NewTeam is Json { name: Name }

@@ -14,6 +14,7 @@ import ./accounts
 import ./contests
 import ./plans
 import ./reports
+import ./secrecy
 import ./shifts
 import ./state { database }
 

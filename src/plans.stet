@@ -4,9 +4,9 @@ import json { Json }
 import server/http { Request, Response, SignedIn }
 import server/private_rows { Private }
 import server/verbs { Verbs }
-import ./access
+import ./access { Viewer }
 import ./contest { Night }
-import ./state { database }
+import ./state { State, database }
 import ./trials { Plan, Setup }
 
 pub fn add_routes(edit router: http.Router<Text>) {
@@ -16,7 +16,7 @@ pub fn add_routes(edit router: http.Router<Text>) {
   router.read("GET /contests/:id/choice", show_choice)
 }
 
-data PlanBody is Json { trials: Plan }
+pub data PlanBody is Json { trials: Plan }
 
 // A second plan replaces the first, so sending several gains a team nothing.
 fn submit_plan(
@@ -39,13 +39,15 @@ fn submit_plan(
 }
 
 fn show_plan(caller: SignedIn<Text>, request: Request, id: Str, night: Night) -> PlanBody {
-  database.read(request, state => {
-    PlanBody { trials: error.found(access.viewer_for(caller).plan(state, id, night)) }
-  })
+  database.read(request, state => saved_plan(state, access.viewer_for(caller), id, night))
+}
+
+pub fn saved_plan(state: State, viewer: Viewer, id: Str, night: Night) -> PlanBody {
+  PlanBody { trials: error.found(viewer.plan(state, id, night)) }
 }
 
 // The setup that a team wants for the production day.
-data Choice is Json { setup: Setup }
+pub data Choice is Json { setup: Setup }
 
 fn choose(caller: SignedIn<Text>, request: Request, id: Str, choice: Choice) -> Response {
   database.write(request, caller, (state, tx) => {
@@ -56,7 +58,9 @@ fn choose(caller: SignedIn<Text>, request: Request, id: Str, choice: Choice) -> 
 }
 
 fn show_choice(caller: SignedIn<Text>, request: Request, id: Str) -> Choice {
-  database.read(request, state => {
-    Choice { setup: error.found(access.viewer_for(caller).choice(state, id)) }
-  })
+  database.read(request, state => saved_choice(state, access.viewer_for(caller), id))
+}
+
+pub fn saved_choice(state: State, viewer: Viewer, id: Str) -> Choice {
+  Choice { setup: error.found(viewer.choice(state, id)) }
 }

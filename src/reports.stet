@@ -2,7 +2,7 @@
 import error
 import json { Json }
 import server/http { Request, SignedIn }
-import server/private_rows { Private }
+import server/private_rows
 import server/verbs { Verbs }
 import ./access { Viewer }
 import ./analysis { Analysis, analyze }
@@ -17,10 +17,10 @@ pub fn add_routes(edit router: http.Router<Text>) {
   router.read("GET /contests/:id/results", show_results)
 }
 
-data Report is Json { nights: List<Night>, measurements: List<Measurement>, analysis: Analysis }
+pub data Report is Json { nights: List<Night>, measurements: List<Measurement>, analysis: Analysis }
 
 // Covers the nights in `asked`, or if that's empty, all that have run.
-fn report(state: State, viewer: Viewer, id: Str, asked: [Night]) -> Report {
+pub fn report(state: State, viewer: Viewer, id: Str, asked: [Night]) -> Report {
   spec contest = state.contests.row(id)
   spec nights_run = contest?.nights_run else 0
   spec is_team = contest is not none and state.teams.row((id, viewer.id())) is not none
@@ -89,30 +89,6 @@ spec fn saved_trials(state: State, id: Str, team_id: Str, night: Night) -> [Meas
   state.runs.row((id, team_id, night))?.read(private_rows.read_as(team_id)) else []
 }
 
-// Whatever is measured by another team, or in another contest, a team's report stays the same.
-pub fn ignores_others(
-  edit state: State,
-  viewer: Viewer,
-  id: Str,
-  wanted: [Night],
-  key: (Text, Text, Int),
-  take run: Private<List<Measurement>>,
-) -> ProofOnly<Bool> fails nothing {
-  claim result
-
-  if key.0 == id and key.1 == viewer.id() { return proof_only(true) }
-  before = outcome(() => report(state, viewer, id, wanted))
-  state.runs.put(key, run)
-  after = outcome(() => report(state, viewer, id, wanted))
-  proof_only(identical(before, after))
-}
-
-type Outcome<T, E> = replied(T) | refused(E)
-
-fn outcome<T, E>(reply: fn() -> T fails E) -> Outcome<T, E> {
-  :replied(reply() catch failure { return :refused(failure) })
-}
-
 fn show_night(caller: SignedIn<Text>, request: Request, id: Str, night: Night) -> Report {
   show_nights(caller, request, id, Wanted { night: [night] })
 }
@@ -125,8 +101,10 @@ fn show_nights(caller: SignedIn<Text>, request: Request, id: Str, wanted: Wanted
 }
 
 fn show_results(caller: SignedIn<Text>, request: Request, id: Str) -> Results {
-  database.read(request, state => {
-    _ = access.viewer_for(caller).contest(state, id)
-    state.results.get(id) else fail error.not_found("The production day hasn't run.")
-  })
+  database.read(request, state => results(state, access.viewer_for(caller), id))
+}
+
+pub fn results(state: State, viewer: Viewer, id: Str) -> Results {
+  _ = viewer.contest(state, id)
+  state.results.get(id) else fail error.not_found("The production day hasn't run.")
 }
