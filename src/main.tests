@@ -2,8 +2,10 @@
 import json
 import server/access_test { Customer }
 import server/request_search
-import server/scenarios { TestClient }
-import ./scenes { log_in, sign_up, start_contest, submit, with_server }
+import server/scenarios { TestClient, kill, start }
+import ./production { Results }
+import ./scenes { choose, log_in, sign_up, start_contest, submit, with_server }
+import ./trials { Measurement, Plan, Setup }
 
 // Hosts and enters a contest, and plays its first night.
 fn begin_playing(owner: TestClient, name: Str, nights: Int) -> Text {
@@ -41,4 +43,109 @@ test "each route keeps customers apart" with scenarios {
 
 test "no sequence of requests breaks a rule" (seed: request_search.Seed) with scenarios {
   request_search.run(with_server, seed, set_up_customer)
+}
+
+type Player = red | blue
+type AskedNight = Int where 1 <= it <= 3
+
+type Action =
+  | enter(Player)
+  | plan(Player, AskedNight, Plan)
+  | choose(Player, Setup)
+  | run(AskedNight)
+  | production_day
+  | crash
+
+type Actions = List<Action> where it.size <= 20
+
+// A contest of two nights, as README.md describes it.
+data Model {
+  teams: List<Player> = [],
+  plans: Map<(Player, Int), List<Setup>> = Map(),
+  choices: Map<Player, Setup> = Map(),
+  nights_run: Int = 0,
+  is_over: Bool = false,
+}
+
+// Returns the status that the server should give.
+fn Model.apply(edit self, action: Action) -> Int {
+  match action {
+    :enter(player) => {
+      if @is_over or @teams.has(player) { return 409 }
+      @teams.push(player)
+      201
+    }
+    :plan(player, night, plan) => {
+      if not @teams.has(player) or night > 2 { return 404 }
+      if night <= @nights_run { return 409 }
+      @plans[(player, night)] = plan
+      200
+    }
+    :choose(player, setup) => {
+      if not @teams.has(player) { return 404 }
+      if @is_over { return 409 }
+      @choices[player] = setup
+      200
+    }
+    :run(night) => {
+      if night != @nights_run + 1 or night > 2 { return 409 }
+      @nights_run = night
+      204
+    }
+    :production_day => {
+      if @nights_run < 2 or @is_over { return 409 }
+      @is_over = true
+      204
+    }
+    :crash => 200
+  }
+}
+
+fn send(action: Action, contest: Str, host: TestClient, players: [TestClient]) -> Int {
+  reply = match action {
+    :enter(player) =>
+      players[Int(player)].post("{contest}/teams", json.object().put("name", player.name).finish())
+    :plan(player, night, plan) =>
+      submit(players[Int(player)], contest, night, plan.map(setup => "{setup}").join(" "))
+    :choose(player, setup) => choose(players[Int(player)], contest, "{setup}")
+    :run(night) => host.post("{contest}/nights/{night}/run", "")
+    :production_day => host.post("{contest}/production-day", "")
+    :crash => {
+      kill()
+      start([])
+      host.get(contest)
+    }
+  }
+
+  reply.status()
+}
+
+// The store's rules would also hold on a server that refused everything.
+test "the server accepts, runs and scores just what a plain model does" (
+  early: Actions,
+  late: Actions,
+) with scenarios {
+  set_time_limit(120s)
+  with_server(() => {
+    host = sign_up("host")
+    contest = start_contest(host, nights: 2)
+    players = Player.all.map(player => sign_up(player.name))
+    var model = Model {}
+    ending: List<Action> = [:run(1), :run(2), :production_day]
+    for action in [Action.enter(:red)] + early + ending + late {
+      expect send(action, contest, host, players) == model.apply(action)
+    }
+
+    results = json.decode<Results>(host.get("{contest}/results").body)
+    expect results.standings.size + results.unscored_teams.size == model.teams.size
+    for player in model.teams {
+      report = players[Int(player)].get("{contest}/report")
+      expect json.decode<List<Measurement>>(report.json_at("measurements"))
+          .map(trial => trial.setup)
+        == [1, 2].flat_map(night => model.plans.get((player, night)) else [])
+      expect results.standings.first_where(row => row.team == player.name)?.setup
+        == model.choices.get(player)
+      expect results.unscored_teams.has(player.name) == not model.choices.has(player)
+    }
+  })
 }
