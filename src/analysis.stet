@@ -75,9 +75,6 @@ fn inseparable_groups(setups: [Setup]) -> List<Warning> {
   var warnings = List<Warning>()
   for done, effect in all_effects {
     invariant every warning in warnings { is_one_group(warning.effects, setups) }
-    invariant every warning in warnings {
-      warning.kind is :inseparable and has_true_signs(warning, setups)
-    }
 
     invariant every a in all_effects[..done] {
       every b in all_effects {

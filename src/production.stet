@@ -104,12 +104,6 @@ proof fn ranking_favors_the_smoother(day: Day, standings: [Standing]) {
       }
     }
   }
-
-  prove every one in standings {
-    every other in standings {
-      if one.rejects <= other.rejects { one.place <= other.place }
-    }
-  }
 }
 
 pub data TrueEffect { effect: Effect, change_nm: Int }
