@@ -40,3 +40,16 @@ test "screening and a foldover find each setting's effect, to within the noise" 
     expect (change.units - 10 * truth).abs() <= 170  // Four standard errors, in tenths.
   }
 }
+
+test "a measurement scatters by about 8 nm, and evenly both ways" {
+  var rng = random.new(1), errors = List<Int>()
+  grinder = invent(edit rng)
+  for _ in 0..500 {
+    for trial in grinder.run(setups(screening), edit rng) {
+      errors.push(trial.roughness - grinder.roughness(trial.setup, trial.slot))
+    }
+  }
+
+  expect errors.sum().abs() < errors.size / 2
+  expect 8 * 8 <= errors.sum(miss => miss * miss) / errors.size < 9 * 9
+}
