@@ -8,7 +8,7 @@
 ## Rules that always hold
 1. We're told that two effects are inseparable exactly when their highs and lows were identical, or opposite, across our trials.
 2. Our estimates come from our own measurements alone, and nobody else sees our plans or measurements.
-3. Our trials run in exactly the order that we submitted.
+3. Our trials run on the night that we planned them for, in exactly the order that we submitted.
 4. No team gets more than eight trials in a night.
 5. Once a night has run, its plan and its measurements never change.
 6. Every team tunes the same grinder, and nobody is shown how it works until the production day is over.
@@ -20,6 +20,7 @@
 - Effects that never varied have identical or opposite patterns, so they're called inseparable too. With one trial or none, that's all 28.
 - The machine starts cold for each team on each night, and on the production day.
 - A team may enter until the production day. It can't leave or be removed, and accounts and contests can't be deleted.
+- A contest's host and its number of nights never change, and nor does a team's name.
 - A host may enter their own contest, since they see no more than any team.
 - Every team grinds the same production rings. Teams that tie share a place, and one that chose nothing is listed as unscored.
 - The results show each team's choice. Its plans and measurements stay private.

@@ -73,12 +73,26 @@ If a contest has a `first_shift`, such as `"2030-03-01T22:00:00Z"`, the clock ru
 | `warm_up` | The highs of these ran a slot or more before or after their lows, going by the `high_ran_later_by` that's shown. That's rounded to a tenth, so a gap of 0.95 counts |
 
 ## What's proved
-- A report calls two of its effects inseparable exactly when their patterns are identical or opposite across its trials.
-- Each estimate is the difference of the two means of the report's measurements, to the nearest tenth. No measurement by another team, or in another contest, can change a report on given nights. That it covers the nights you asked for is only tested.
-- The trials that are saved for a night are just the team's saved plan, in its order, and at most eight. Each is ground as warm as its place says, give or take 24 nm of noise. Reading a plan from a request is only tested.
-- Only a team changes its plan or its choice, and only until it has run. Measurements, results and a contest's grinder never change, and no results are saved before the contest is over.
-- On one production day, a setup that's smoother on average never has more rejects. Each entry is scored on its own setup, and placed by how many had fewer rejects. Collecting the teams' choices is only tested.
+**Reports**
+- A team gets a report on any nights that have run. It has all of that team's saved measurements for those nights, in order and each once, and no others.
+- Two of its effects are called inseparable exactly when their patterns are identical or opposite across its trials. Each warning's equation, with its minus signs, holds in every trial. Writing that equation as text is only tested, and so is the list of 28 effects.
+- `change_nm` and `high_ran_later_by` are the differences of the two means, to the nearest tenth. The other three warnings name just the effects whose estimates show a reason for them. Working out `partly_tangled_with` is only tested.
 
-The proofs trust the store and sign-in. The compiler checks that a team's rows are opened only for that team, the shifts or the store's rules, and that only the shifts fetch the hidden grinder. The sizes of inputs and the quotas are checked at run time.
+**Saved data,** for every route and for the clock
+- A contest keeps its host, its number of nights and its grinder. A team enters itself before the end, and is never removed or renamed.
+- Only a team changes its plan or its choice, and only until it has run. Measurements and results never change.
+- Nights pass one by one. Each runs every plan that's saved for it, and no trials are saved at any other time.
+- A team's trials are just its saved plan, in its order, and at most eight. Each measurement is within 24 nm of what the contest's grinder gives at that place in the night.
+- A contest gets its results just when it ends. They list each team once, with its own saved choice, or as unscored. That rests on teams having different names, which the store checks at run time.
+- The results reveal that contest's grinder. Every score is its setup's rejects on one and the same day of 2,000 rings on that grinder, and a team's place follows from how many had fewer. A setup that's smoother on average never has more rejects, or a worse place. What counts as a reject, how the rings and the limit are set, and finding the best setup are only tested.
 
-These are only tested: the list of 28 effects, the other three warnings, how a grinder is invented, what counts as a reject, who may see or run a contest, the clock, and surviving crashes and races.
+**Secrets**
+- No GET's reply or refusal depends on the saved grinder, or on another team's plans, measurements or choice. The results, which are saved apart from those, show the grinder and the choices once the contest is over. This covers the GETs in src/secrecy.stet, and a test fails if the server gains another.
+- The compiler checks that only the night shift and the production day fetch a grinder, and that a team's rows are opened only for that team, for those two or by the store's rules. Neither shift returns anything to its caller. The night shift changes only the teams' measurements and the count of nights, and the production day only its contest and that contest's results.
+- That the replies to POST and PUT give nothing away is only tested. Nothing checks how long a reply takes.
+
+The proofs trust the store and sign-in, and cover calls that don't panic. They start after a request is read and stop before its reply is written as JSON. So it's only tested that a route saves the plan or choice that was sent, passes on the right caller and nights, and accepts a valid write.
+
+These are checked at run time: the sizes of inputs, and the quotas.
+
+These are only tested too: how a grinder is invented, the usual size of the noise, who may see or run a contest, the clock, and surviving crashes and races.
