@@ -39,3 +39,14 @@ test "a team enters once, under a name of its own" with scenarios {
     expect blue.post("/contests/unknown/teams", `{"name":"blue"}`).status() == 404
   })
 }
+
+test "a name can't be invisible, or differ from a rival's only in what's invisible" with scenarios {
+  with_server(() => {
+    host = sign_up("host")
+    contest = start_contest(host, nights: 2)
+    _ = new_team(contest, "red")
+    expect host.post("{contest}/teams", `{"name":"red\u200b"}`).status() == 409
+    expect host.post("{contest}/teams", `{"name":"\u00ad"}`).status() == 400
+    expect host.post("/contests", `{"name":"\u00ad"}`).status() == 400
+  })
+}
