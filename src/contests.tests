@@ -1,3 +1,5 @@
+import json
+import unicode
 import server/scenarios { anonymous }
 import ./scenes { new_team, sign_up, start_contest, with_server }
 
@@ -48,5 +50,52 @@ test "a name can't be invisible, or differ from a rival's only in what's invisib
     expect host.post("{contest}/teams", `{"name":"red\u200b"}`).status() == 409
     expect host.post("{contest}/teams", `{"name":"\u00ad"}`).status() == 400
     expect host.post("/contests", `{"name":"\u00ad"}`).status() == 400
+  })
+}
+
+// Returns the character at this position among those that have a Unicode property, counting round.
+fn char_with(property: Str, position: u16) -> Char {
+  ranges = unicode.property_ranges(property) else panic("Unicode has that property")
+  count = ranges.size / 2
+  (first, last) = (ranges[2 * (position % count)], ranges[2 * (position % count) + 1])
+  Char.of(u32(first + position / count % (last - first + 1))) else panic("that's a character")
+}
+
+type Filler = ignorable(u16) | control(u16) | space(u16)
+type Fillers = List<Filler> where it.size <= 3
+
+// Text that leaves no mark. It has no whitespace unless `may_space`.
+fn unseen(fillers: Fillers, may_space: Bool) -> Text {
+  chars = fillers.map(filler => match filler {
+    :ignorable(position) => char_with("Default_Ignorable_Code_Point", position)
+    :control(position) => char_with("Control", position)
+    :space(position) => char_with("White_Space", position)
+  })
+
+  chars.filter(char => may_space or not char.is_space()).map(char => "{char}").join("")
+}
+
+test "a name is taken or blank just when it reads that way" (
+  around: Fillers,
+  inside: Fillers,
+  between: Fillers,
+) with scenarios {
+  set_time_limit(120s)
+  with_server(() => {
+    host = sign_up("host")
+    contest = start_contest(host, nights: 1)
+    _ = new_team(contest, "red")
+    expect sign_up("rival").post("{contest}/teams", `{"name":"Café Crew"}`).status() == 201
+    (edge, hidden, gap) = (unseen(around, true), unseen(inside, false), unseen(between, true))
+    for (name, status) in [
+      ("{edge}{hidden}{gap}", 400),
+      ("{edge}R{hidden}ED{edge}", 409),
+      ("{edge}cafe{hidden}\u{301} {gap}crew", 409),
+      ("{edge}Caf{hidden}é{hidden}Crew", 201),
+    ] {
+      body = json.object().put("name", name).finish()
+      expect host.post("{contest}/teams", body).status() == status
+      expect host.post("/contests", body).status() == if status == 400 { 400 } else { 201 }
+    }
   })
 }
