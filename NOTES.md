@@ -25,5 +25,5 @@
 - Every team grinds the same production rings. Teams that tie share a place, and one that chose nothing is listed as unscored.
 - The results show each team's choice. Its plans and measurements stay private.
 - A contest's first shift by the clock has to be in the future. Later ones don't follow daylight saving, and any that fall due while the server is down run when it's back.
-- Names have 1 to 80 characters. A contest's teams need different names, ignoring case.
+- Names have 1 to 80 characters, and at least one has to be visible. A contest's teams need different names, ignoring case, the amount of space between words and invisible characters.
 - A contest has at most 100 teams. An account hosts at most 1,000 contests, and enters at most 1,000.

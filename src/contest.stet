@@ -1,5 +1,6 @@
 // A contest is a month of night shifts, followed by one production day.
 import error
+import unicode
 
 pub const max_nights = 31
 
@@ -7,6 +8,20 @@ pub type Night = Int where 1 <= it <= max_nights
 
 pub type Name = Text
   where not it.is_blank() and it.char_count() <= 80, "must have 1 to 80 characters"
+
+// Requests are held to this. Names that are already saved may not meet it.
+pub type VisibleName = Name where not as_read(it).is_empty(), "must have a visible character"
+
+// What tells one name from another: not its case, its spacing or characters that leave no mark.
+pub fn as_read(name: Str) -> Text {
+  var shown = ""
+  for char in name.chars {
+    is_hidden = unicode.is_default_ignorable(char) or unicode.category(char) is :control
+    if char.is_space() or not is_hidden { shown.push_char(char) }
+  }
+
+  unicode.name_key(unicode.words(shown).join(" "))
+}
 
 pub data Contest {
   name: Name,

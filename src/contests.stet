@@ -5,7 +5,7 @@ import json { Json }
 import server/http { Created, Reply, Request, Response, SignedIn }
 import server/verbs { Verbs }
 import ./access { Viewer }
-import ./contest { Contest, Name, Night, Team }
+import ./contest { Contest, Night, Team, VisibleName, as_read }
 import ./shifts
 import ./state { State, database }
 import ./trials { Setting, trials_per_night }
@@ -45,7 +45,7 @@ fn view(state: State, id: Str, contest: Contest) -> ContestView {
   }
 }
 
-data NewContest is Json { name: Name, nights: Night = 30, first_shift: Moment? }
+data NewContest is Json { name: VisibleName, nights: Night = 30, first_shift: Moment? }
 
 fn create(caller: SignedIn<Text>, request: Request, new: NewContest) -> Response {
   // The id is the invitation, so it mustn't be guessable.
@@ -88,18 +88,18 @@ pub fn overview(state: State, viewer: Viewer, id: Str) -> ContestView {
   view(state, id, viewer.contest(state, id))
 }
 
-data NewTeam is Json { name: Name }
+data NewTeam is Json { name: VisibleName }
 
 fn enter(caller: SignedIn<Text>, request: Request, id: Str, new: NewTeam) -> Response {
   database.write(request, caller, (state, tx) => {
     contest = access.writer_for(tx).contest_to_enter(state, id)
     contest.check_not_over()
-    team = Team { name: new.name }
-    if state.teams.has_conflict((id, tx.user_id), team) {
+    wanted = as_read(new.name)
+    if state.teams.all().under(id).values().any(rival => as_read(rival.name) == wanted) {
       fail error.conflict("Another team has that name.", code: "name_taken")
     }
 
-    state.teams.insert((id, tx.user_id), team)
+    state.teams.insert((id, tx.user_id), Team { name: new.name })
     Created(view(state, id, contest)).respond()
   })
 }

@@ -1,4 +1,5 @@
 import json
+import tasks
 import unicode
 import server/scenarios { anonymous }
 import ./scenes { new_team, sign_up, start_contest, with_server }
@@ -97,5 +98,18 @@ test "a name is taken or blank just when it reads that way" (
       expect host.post("{contest}/teams", body).status() == status
       expect host.post("/contests", body).status() == if status == 400 { 400 } else { 201 }
     }
+  })
+}
+
+test "of teams that enter at once under names that read alike, just one gets in" with scenarios {
+  with_server(() => {
+    contest = start_contest(sign_up("host"), nights: 2)
+    clients = ["ann", "bo", "cy"].map(name => sign_up(name))
+    bodies = [`{"name":"red"}`, `{"name":"red\u200b"}`, `{"name":"r\u00aded"}`]
+    statuses = simulate(only: [], () => tasks.map_index(3, at => {
+      clients[at].post("{contest}/teams", bodies[at]).status()
+    }))
+
+    expect statuses.sorted() == [201, 409, 409]
   })
 }
