@@ -1,4 +1,4 @@
-import ./designs { foldover, measured, one_at_a_time, screening }
+import ./designs { foldover, measured, one_at_a_time, screening, twelve_trials }
 import ./trials { Plan, Setting }
 
 fn warnings(plan: Str, kind: WarningKind) -> List<Warning> {
@@ -57,6 +57,12 @@ test "with one trial or none, nothing varies and everything is inseparable" {
 test "one setting at a time leaves nothing inseparable, and still gets a warning" {
   expect warnings(one_at_a_time, :inseparable).is_empty()
   expect warned_settings(one_at_a_time, :partly_tangled).size == 7
+}
+
+test "a balanced plan can be partly tangled, and isn't called unbalanced" {
+  expect warnings(twelve_trials, :partly_tangled) is [only]
+    and only.effects == all_effects
+    and not only.message.contains("unbalanced")
 }
 
 test "the standard order tangles three settings with the warm-up, and its foldover frees them" {

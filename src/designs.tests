@@ -11,6 +11,10 @@ pub const screening = "---+++- +----++ -+--+-+ ++-+--- --++--+ +-+-+-- -++--+- +
 // The screening plan with every sign reversed.
 pub const foldover = "+++---+ -++++-- +-++-+- --+-+++ ++--++- -+-+-++ +--++-+ -------"
 
+// Plackett and Burman's twelve trials. Each of the 28 effects is high in six of them.
+pub const twelve_trials = "++-+++- -++-+++ +-++-++ -+-++-+ --+-++- ---+-++ "
+  + "+---+-+ ++---+- +++---+ -+++--- +-+++-- -------"
+
 pub const one_at_a_time = "------- +------ -+----- --+---- ---+--- ----+-- -----+- ------+"
 
 // Runs the plan, eight trials to a night, on a machine whose roughness is given by setup and slot.
