@@ -97,6 +97,38 @@ test "a gap of 17/18 of a slot either way is shown as 0.9, and not warned of" {
   expect coolant_gap(flipped(first), flipped(second)) == ("-0.9", false)
 }
 
+// Whether the reason that a warning gives in words is true of this effect. No claim reads those
+// words, so a new reason needs a case here.
+fn is_true_reason(message: Str, effect: Effect, trials: [Measurement]) -> Bool {
+  high = trials.filter(trial => effect.is_high(trial.setup))
+  low = trials.filter(trial => not effect.is_high(trial.setup))
+  if message.contains("weren't tried both high and low") {
+    high.is_empty() or low.is_empty()
+  } else if message.contains("ran earlier or later") {
+    high.sum(trial => trial.slot) * low.size != low.sum(trial => trial.slot) * high.size
+  } else if message.contains("The plan is unbalanced") {
+    all_effects.any(other => 2 * trials.count(trial => other.is_high(trial.setup)) != trials.size)
+  } else {
+    false
+  }
+}
+
+// Reversing some settings in every trial keeps a textbook plan as balanced as it was.
+test "the reason that a warning gives is true of the trials" (drawn: Plan, reversed: Setup) {
+  plan = each(drawn.map(setup => "{setup}").join(" "), screening, one_at_a_time, twelve_trials)
+  var trials = measured(plan, (_, _) => 400)
+  for edit trial in trials {
+    for at, is_reversed in reversed.highs {
+      if is_reversed { trial.setup.highs[at] = not trial.setup.highs[at] }
+    }
+  }
+
+  // The equation in an inseparable warning has a test of its own.
+  for warning in analyze(trials).warnings.filter(found => found.kind is not :inseparable) {
+    expect warning.effects.all(effect => is_true_reason(warning.message, effect, trials))
+  }
+}
+
 test "no effect is in two groups" (measurements: List<Measurement>) {
   groups = analyze(measurements).warnings.filter(warning => warning.kind is :inseparable)
   expect all_effects.all(effect => groups.count(group => group.effects.has(effect)) <= 1)
