@@ -69,7 +69,7 @@ If a contest has a `first_shift`, such as `"2030-03-01T22:00:00Z"`, the clock ru
 |-|-|
 | `inseparable` | These effects' highs and lows were identical or opposite in every trial |
 | `never_varied` | These weren't tried both ways |
-| `partly_tangled` | The plan is unbalanced, so others leak into these |
+| `partly_tangled` | The highs and lows of these partly follow those of other effects, which leak into them. That can happen in a balanced plan too |
 | `warm_up` | The highs of these ran a slot or more before or after their lows, going by the `high_ran_later_by` that's shown. That's rounded to a tenth, so a gap of 0.95 counts |
 
 ## What's proved

@@ -161,7 +161,8 @@ fn cautions(estimates: [Estimate]) -> List<Warning> {
     Warning {
       kind: :partly_tangled,
       effects: effects_where(estimates, found => not found.partly_tangled_with.is_empty()),
-      message: "The plan is unbalanced, so each of these estimates takes in part of other effects.",
+      message: "The highs and lows of these partly follow those of other effects, so their "
+        + "estimates take in part of those.",
     },
     Warning {
       kind: :warm_up,

@@ -106,8 +106,12 @@ fn is_true_reason(message: Str, effect: Effect, trials: [Measurement]) -> Bool {
     high.is_empty() or low.is_empty()
   } else if message.contains("ran earlier or later") {
     high.sum(trial => trial.slot) * low.size != low.sum(trial => trial.slot) * high.size
-  } else if message.contains("The plan is unbalanced") {
-    all_effects.any(other => 2 * trials.count(trial => other.is_high(trial.setup)) != trials.size)
+  } else if message.contains("partly follow those of other effects") {
+    all_effects.any(other => {
+      at_high = high.count(trial => other.is_high(trial.setup))
+      at_low = low.count(trial => other.is_high(trial.setup))
+      0 < (at_high * low.size - at_low * high.size).abs() < high.size * low.size
+    })
   } else {
     false
   }
