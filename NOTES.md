@@ -13,6 +13,7 @@
 5. Once a night has run, its plan and its measurements never change.
 6. Every team tunes the same grinder, and nobody is shown how it works until the production day is over.
 7. Our score is the rejects that our chosen settings make, and better settings never score worse.
+8. Only the host or the clock runs a shift, and the clock keeps to the times that we were given.
 
 ## Other rules
 - A plan of more than eight trials is refused whole. A setup may be repeated, and a team may plan any night ahead.

@@ -82,6 +82,7 @@ If a contest has a `first_shift`, such as `"2030-03-01T22:00:00Z"`, the clock ru
 - A contest keeps its host, its number of nights and its grinder. A team enters itself before the end, and is never removed or renamed.
 - Only a team changes its plan or its choice, and only until it has run. Measurements and results never change.
 - Nights pass one by one. Each runs every plan that's saved for it, and no trials are saved at any other time.
+- Only its host runs a contest that has no clock. In one that has, no shift runs before it's due, each is due 24 hours after the one before, and nobody moves or stops the clock. That a shift does run once it's due is only tested.
 - A team's trials are just its saved plan, in its order, and at most eight. Each measurement is within 24 nm of what the contest's grinder gives at that place in the night.
 - A contest gets its results just when it ends. They list each team once, with its own saved choice, or as unscored. That rests on teams having different names, which the store checks at run time.
 - The results reveal that contest's grinder. Every score is its setup's rejects on one and the same day of 2,000 rings on that grinder, and a team's place follows from how many had fewer. A setup that's smoother on average never has more rejects, or a worse place. What counts as a reject, how the rings and the limit are set, and finding the best setup are only tested.
@@ -95,4 +96,4 @@ The proofs trust the store and sign-in, and cover calls that don't panic. They s
 
 These are checked at run time: the sizes of inputs, and the quotas.
 
-These are only tested too: how a grinder is invented, the usual size of the noise, who may see or run a contest, the clock, and surviving crashes and races.
+These are only tested too: how a grinder is invented, the usual size of the noise, who may see a contest, and surviving crashes and races.

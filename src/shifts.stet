@@ -20,11 +20,12 @@ pub fn add_routes(edit router: http.Router<Text>) {
   )
 }
 
-fn run_due_shift(edit state: State, edit _tx: Tx, id: Str) {
+fn run_due_shift(edit state: State, edit tx: Tx, id: Str) {
   var contest = state.contests.get(id) else panic("a contest that's due is there")
-  if contest.is_over { panic("a contest that's over has no next shift") }
+  due = contest.next_shift else panic("a contest that's due has a next shift")
+  if due > tx.now { panic("a shift that's due isn't in the future") }
   if contest.next_night() is none { return run_production(edit state, id) }
-  contest.next_shift = contest.next_shift.map(due => due + 24h)
+  contest.next_shift = due + 24h
   state.contests.put(id, contest)
   run_night(edit state, id)
 }

@@ -147,6 +147,15 @@ pub State is saved_state.Stored {
     kept_moves_on = tx.keeps_rule("a shift that has run stays run", moves_on)
     proved require kept_moves_on
 
+    on_time = contests.all_changes(before.contests, (_, earlier, later) => {
+      contest = later else return false
+      original = earlier else return contest.nights_run == 0
+      may_move_on(original, contest, tx.user_id, tx.now)
+    })
+
+    kept_on_time = tx.keeps_rule("only its host or its clock runs a contest", on_time)
+    proved require kept_on_time
+
     own_choice = choices.all_changes(before.choices, ((id, team_id), _, choice) => {
       team_id == tx.user_id
         and teams.has((id, team_id))
@@ -213,6 +222,18 @@ pub State is saved_state.Stored {
       proved require if before.has_run_just_its_plans() { after.has_run_just_its_plans() }
     }
   }
+}
+
+// A contest with no clock is its host's to run. One that has a clock changes only by running a
+// shift that's due, and its next comes a day after that one.
+fn may_move_on(earlier: Contest, later: Contest, user_id: Str, now: Moment) -> Bool {
+  due = earlier.next_shift else return user_id == earlier.host_id and later.next_shift is none
+  due <= now
+    and if earlier.nights_run < earlier.nights {
+      later.nights_run == earlier.nights_run + 1 and later.next_shift == due + 24h
+    } else {
+      later.is_over
+    }
 }
 
 fn State.nights_run(self, id: Str) -> Int { @contests.get(id)?.nights_run else 0 }

@@ -19,6 +19,7 @@ const in_turn = "trials run only on the night that passes"
 const all_run = "nights pass one by one, and each runs every plan"
 const is_final = "grinders and their results never change"
 const stays_run = "a shift that has run stays run"
+const on_time = "only its host or its clock runs a contest"
 const own_choice = "only a team changes its choice, until the end"
 const at_the_end = "results wait until the contest is over"
 const has_results = "a contest ends with its results"
@@ -226,6 +227,44 @@ test "grinders and measurements never change" {
   expect before.refusal("host", state => state.grinders.put("march", other)) == is_final
 }
 
+test "only its host runs a contest that has no clock, from its first night" {
+  before = with_two_teams()
+  expect before.refusal(each("red", ""), state => state.pass_night(1)) == on_time
+  timed = Contest { ..march, next_shift: Moment.epoch() }
+  expect before.refusal("host", state => state.contests.put("march", timed)) == on_time
+  refusal = State {}.refusal("host", state => {
+    state.add_contest("march")
+    state.pass_night(1)
+  })
+
+  expect refusal == on_time
+}
+
+// These tests make their changes at the epoch.
+fn by_clock(nights_run: Size, due_in: Duration) -> Contest {
+  Contest { ..march, nights_run, next_shift: Moment.epoch() + due_in }
+}
+
+fn refusal_of_move(earlier: Contest, later: Contest) -> Text? {
+  var before = with_two_teams()
+  before.contests.put("march", earlier)
+  before.refusal(each("host", ""), state => state.contests.put("march", later))
+}
+
+test "by the clock, a night runs once it's due, and the next is due a day after it was" {
+  expect refusal_of_move(by_clock(0, 0s), by_clock(1, 24h)) is none
+  expect refusal_of_move(by_clock(1, -2h), by_clock(2, 22h)) is none
+  expect refusal_of_move(by_clock(0, 1ms), by_clock(1, 24h + 1ms)) == on_time
+  for later in [
+    by_clock(1, 24h),
+    by_clock(1, 1s),
+    by_clock(0, 22h),
+    Contest { ..march, nights_run: 1 },
+  ] {
+    expect refusal_of_move(by_clock(0, -2h), later) == on_time
+  }
+}
+
 fn State.add_choice(edit self, team_id: Str = "red", owner: Str = "red", signs: Str = "+++++++") {
   @choices.put(("march", team_id), Private(owner, setup(signs)))
 }
@@ -278,6 +317,15 @@ test "a contest ends and gets its results together, and then both are final" {
   expect before.refusal("host", state => state.results.remove("march")) == is_final
   reopened = Contest { ..finished, is_over: false }
   expect before.refusal("host", state => state.contests.put("march", reopened)) == stays_run
+}
+
+test "by the clock, the production day waits until it's due, and can't be put off" {
+  var before = before_production()
+  due_in = each(0ms, 1ms)
+  before.contests.put("march", by_clock(2, due_in))
+  expect before.refusal("host", state => state.end_with(results_of(true_choices, ["green"])))
+    == if due_in == 0ms { none } else { some(on_time) }
+  expect refusal_of_move(by_clock(2, due_in), by_clock(2, 24h)) == on_time
 }
 
 test "the results list each team once, with its own choice" {
