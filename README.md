@@ -76,7 +76,7 @@ If a contest has a `first_shift`, such as `"2030-03-01T22:00:00Z"`, the clock ru
 **Reports**
 - A team gets a report on any nights that have run. It has all of that team's saved measurements for those nights, in order and each once, and no others.
 - Two of its effects are called inseparable exactly when their patterns are identical or opposite across its trials. Each warning's equation, with its minus signs, holds in every trial. Writing that equation as text is only tested, and so is the list of 28 effects.
-- `change_nm` and `high_ran_later_by` are the differences of the two means, to the nearest tenth. The other three warnings name just the effects whose estimates show a reason for them. Working out `partly_tangled_with` is only tested.
+- `change_nm` and `high_ran_later_by` are the differences of the two means, to the nearest tenth. `partly_tangled_with` has just the effects that leak in by a third or more and aren't inseparable. The other three warnings name just the effects whose estimates show a reason for them. That their words give the true reason is only tested.
 
 **Saved data,** for every route and for the clock
 - A contest keeps its host, its number of nights and its grinder. A team enters itself before the end, and is never removed or renamed.
