@@ -72,6 +72,10 @@ If a contest has a `first_shift`, such as `"2030-03-01T22:00:00Z"`, the clock ru
 | `partly_tangled` | The highs and lows of these partly follow those of other effects, which leak into them. That can happen in a balanced plan too |
 | `warm_up` | The highs of these ran a slot or more before or after their lows, going by the `high_ran_later_by` that's shown. That's rounded to a tenth, so a gap of 0.95 counts |
 
+## Read the results
+
+On the production day the machine warms by one trial's worth every 25 rings, until it's as warm as in a night's eighth trial. A ring scatters by about 40 nm, and is a reject if it's rougher than `limit_nm`. That's 80 nm above what `best_setup` gives on the warm machine.
+
 ## What's proved
 **Reports**
 - A team gets a report on any nights that have run. It has all of that team's saved measurements for those nights, in order and each once, and no others.
@@ -85,7 +89,7 @@ If a contest has a `first_shift`, such as `"2030-03-01T22:00:00Z"`, the clock ru
 - Only its host runs a contest that has no clock. In one that has, no shift runs before it's due, each is due 24 hours after the one before, and nobody moves or stops the clock. That a shift does run once it's due is only tested.
 - A team's trials are just its saved plan, in its order, and at most eight. Each measurement is within 24 nm of what the contest's grinder gives at that place in the night.
 - A contest gets its results just when it ends. They list each team once, with its own saved choice, or as unscored. That rests on teams having different names, which the store checks at run time.
-- The results reveal that contest's grinder. Every score is its setup's rejects on one and the same day of 2,000 rings on that grinder, and a team's place follows from how many had fewer. A setup that's smoother on average never has more rejects, or a worse place. What counts as a reject, how the rings and the limit are set, and finding the best setup are only tested.
+- The results reveal that contest's grinder. Every score is its setup's rejects on one and the same day of 2,000 rings on that grinder, and a team's place follows from how many had fewer. A setup that's smoother on average never has more rejects, or a worse place. The day starts cold and warms as described above, no setup is smoother than `best_setup`, and the limit follows from that one. What counts as a reject and the usual scatter of the rings are only tested.
 
 **Secrets**
 - No GET's reply or refusal depends on the saved grinder, or on another team's plans, measurements or choice. The results, which are saved apart from those, show the grinder and the choices once the contest is over. This covers the GETs in src/secrecy.stet, and a test fails if the server gains another.

@@ -33,8 +33,13 @@ pub fn Day.new(take grinder: Grinder, edit rng: Rng) -> Day {
   Day { grinder, rings, best, limit }
 }
 
+// A full day on this grinder, from cold, with a limit that the smoothest setup can mostly meet.
 pub spec fn Day.is_on(self, grinder: Grinder) -> Bool {
-  identical(@grinder, grinder) and @rings.size == 2_000
+  identical(@grinder, grinder)
+    and @rings.size == 2_000
+    and (every at, ring in @rings { ring.warmth == min(1 + at / 25, 8) })
+    and (every setup: Setup { grinder.roughness(@best, 1) <= grinder.roughness(setup, 1) })
+    and @limit == grinder.roughness(@best, 8) + 80
 }
 
 pub fn Day.rejects(self, setup: Setup) -> Int {
@@ -147,6 +152,7 @@ pub spec fn Results.count_a_day_on(self, grinder: Grinder) -> Bool {
     day.is_on(grinder)
       and @rings == day.rings.size
       and @limit_nm == day.limit
+      and @best_setup == day.best
       and @best_rejects == day.rejects(@best_setup)
       and every standing in @standings { standing.rejects == day.rejects(standing.setup) }
   }
@@ -156,7 +162,7 @@ pub fn Day.results(self, entries: [Entry], take unscored_teams: List<Text>) -> R
   claim result.standings.size == entries.size and result.unscored_teams == old unscored_teams
   claim every entry in entries { result.lists(entry.team, entry.setup) }
   claim result.agree_with(@grinder) by { ranking_favors_the_smoother(self, result.standings) }
-  claim if @rings.size == rings_per_day { result.count_a_day_on(@grinder) }
+  claim if @is_on(@grinder) { result.count_a_day_on(@grinder) }
 
   causes = @grinder.causes.sorted_by(cause => -cause.swing.abs())
   Results {

@@ -42,11 +42,20 @@ pub Setup is FromText {
 }
 
 pub fn all_setups() -> List<Setup> {
-  List.filled_by(1 << setting_count, bits => {
+  claim every setup: Setup { result.has(setup) }
+
+  setups = List.filled_by(1 << setting_count, bits => {
     var highs = [false; setting_count]
     for at in 0..setting_count { highs[at] = ((bits >> at) & 1) == 1 }
     Setup { highs }
   })
+
+  prove every setup: Setup { setups[setup.bits()] == setup }
+  setups
+}
+
+spec fn Setup.bits(self) -> Int {
+  range_list(0, setting_count).sum(at => if @highs[at] { 1 << at } else { 0 })
 }
 
 // One night's trials, in the order that they're to run.
