@@ -30,6 +30,25 @@ test "each team's own plan runs in its order, and only on its night" with scenar
   })
 }
 
+// If the noise repeated, a team that ran a plan again would learn nothing, and be surer of it.
+test "the same plan gets fresh noise on each night, and for each team" with scenarios {
+  with_server(() => {
+    host = sign_up("host")
+    contest = start_contest(host, nights: 2)
+    teams = [new_team(contest, "red"), new_team(contest, "blue")]
+    var runs = Set<Text>()
+    for night in [1, 2] {
+      for team in teams { _ = submit(team, contest, night, screening) }
+      _ = host.post("{contest}/nights/{night}/run", "")
+      for team in teams {
+        runs.add(team.get("{contest}/nights/{night}/report").json_at("measurements"))
+      }
+    }
+
+    expect runs.size == 4
+  })
+}
+
 test "only the host runs a night, once and in turn" with scenarios {
   with_server(() => {
     host = sign_up("host")
