@@ -3,6 +3,7 @@ import json
 import server/access_test { Customer }
 import server/request_search
 import server/scenarios { TestClient, kill, start }
+import ./contests { ContestView }
 import ./production { Results }
 import ./scenes { choose, log_in, sign_up, start_contest, submit, with_server }
 import ./trials { Measurement, Plan, Setup }
@@ -134,6 +135,9 @@ test "the server accepts, runs and scores just what a plain model does" (
     ending: List<Action> = [:run(1), :run(2), :production_day]
     for action in [Action.enter(:red)] + early + ending + late {
       expect send(action, contest, host, players) == model.apply(action)
+      shown = json.decode<ContestView>(host.get(contest).body)
+      expect shown.next_night == [1, 2].get(model.nights_run) and shown.is_over == model.is_over
+      expect shown.teams == model.teams.map(player => "{player.name}").sorted()
     }
 
     results = json.decode<Results>(host.get("{contest}/results").body)
