@@ -3,7 +3,7 @@ import tasks
 import server/scenarios { TestClient, kill, move_clock, start, wait }
 import ./designs { foldover, screening }
 import ./production { Results }
-import ./scenes { choose, new_team, sign_up, start_contest, submit, with_server }
+import ./scenes { choose, log_in, new_team, sign_up, start_contest, submit, with_server }
 import ./trials { Measurement, Setup, all_setups }
 
 fn trials_run(team: TestClient, contest: Str, night: Int) -> Text {
@@ -262,5 +262,32 @@ test "shifts that fell due while the server was down run when it's back" with sc
     wait(5s)
     expect trials_run(red, contest, 1) == screening and trials_run(red, contest, 2) == foldover
     expect red.get(contest).text_at("next_shift").starts_with("2027-03-03T22:00:00")
+  })
+}
+
+test "the clock runs the longest contest to its end, a night a day" with scenarios {
+  set_time_limit(120s)
+  with_server(() => {
+    month = `{"name":"March","nights":31,"first_shift":"2027-03-01T22:00:00Z"}`
+    contest = "/contests/{sign_up("host").post("/contests", month).text_at("id")}"
+    var red = new_team(contest, "red")
+    expect choose(red, contest, "+++++++").status() == 200
+    for night in 1..=31 {
+      expect red.get(contest).int_at("next_night") == night
+      expect submit(red, contest, night, screening).status() == 200
+      skip(24h)
+
+      // A login lasts 30 days, which is less than this contest.
+      if night == 30 {
+        expect red.get(contest).status() == 401
+        red = log_in("red")
+      }
+
+      expect trials_run(red, contest, night) == screening
+    }
+
+    expect red.get("{contest}/results").status() == 404
+    skip(24h)
+    expect red.get("{contest}/results").text_at("standings.0.team") == "red"
   })
 }
