@@ -3,7 +3,10 @@
 ## Open questions
 - **What makes a night pass?** A circle may play over a real month, or in one afternoon. So a contest either runs by the clock, or its host runs each shift.
 - **What is a team?** One account, whose password its people share. Nothing stops one person from entering under two accounts to get more trials, but the list of teams shows every entry.
-- **Which effects count?** The seven settings and their 21 pairs. Three settings never interact on this grinder, so reports leave those out.
+- **Which effects count?** The seven settings and their 21 pairs. The grinder has no interactions of three or more settings, so reports leave those out.
+- **May a host play?** They may, and they see no more than any team. But with no clock, they can run a night or the production day before their rivals are ready. The alternative is to let a host enter only a contest that runs by the clock.
+- **What if the server is down at a shift's time?** Every missed shift runs as soon as it's back, so teams can lose nights, or go unscored, with no chance to act. Until a late shift has run, it still takes plans and choices. The alternatives are to put the rest of the month back, and to refuse changes from the time that a shift is due.
+- **Who may sign up and enter?** Anyone who can reach the server may sign up, and anyone with a contest's id may enter it, under any name that's free. A name may copy a rival's with letters from another alphabet. Nothing is ever removed, so unwanted entries can fill a contest, and enough accounts can fill the server. The alternative is invitations, or a host who approves entries.
 
 ## Rules that always hold
 1. We're told that two effects are inseparable exactly when their highs and lows were identical, or opposite, across our trials.
@@ -22,9 +25,9 @@
 - The machine starts cold for each team on each night, and on the production day.
 - A team may enter until the production day. It can't leave or be removed, and accounts and contests can't be deleted.
 - A contest's host and its number of nights never change, and nor does a team's name.
-- A host may enter their own contest, since they see no more than any team.
 - Every team grinds the same production rings. Teams that tie share a place, and one that chose nothing is listed as unscored.
 - The results show each team's choice. Its plans and measurements stay private.
-- A contest's first shift by the clock has to be in the future. Later ones don't follow daylight saving, and any that fall due while the server is down run when it's back.
+- A contest's first shift by the clock has to be in the future. Later ones don't follow daylight saving.
+- A login lasts 30 days, so a team may have to log in again before its production day.
 - Names have 1 to 80 characters, and at least one has to be visible. A contest's teams need different names, ignoring case, the amount of space between words and invisible characters.
 - A contest has at most 100 teams. An account hosts at most 1,000 contests, and enters at most 1,000.

@@ -86,18 +86,18 @@ On the production day the machine warms by one trial's worth every 25 rings, unt
 - A contest keeps its host, its number of nights and its grinder. A team enters itself before the end, and is never removed or renamed.
 - Only a team changes its plan or its choice, and only until it has run. Measurements and results never change.
 - Nights pass one by one. Each runs every plan that's saved for it, and no trials are saved at any other time.
-- Only its host runs a contest that has no clock. In one that has, no shift runs before it's due, each is due 24 hours after the one before, and nobody moves or stops the clock. That a shift does run once it's due is only tested.
+- Only its host runs a contest that has no clock. In one that has, no shift runs before it's due, each is due 24 hours after the one before, and nobody moves or stops the clock. That the clock starts at `first_shift`, and that a shift does run once it's due, are only tested.
 - A team's trials are just its saved plan, in its order, and at most eight. Each measurement is within 24 nm of what the contest's grinder gives at that place in the night.
 - A contest gets its results just when it ends. They list each team once, with its own saved choice, or as unscored. That rests on teams having different names, which the store checks at run time.
 - The results reveal that contest's grinder. Every score is its setup's rejects on one and the same day of 2,000 rings on that grinder, and a team's place follows from how many had fewer. A setup that's smoother on average never has more rejects, or a worse place. The day starts cold and warms as described above, no setup is smoother than `best_setup`, and the limit follows from that one. What counts as a reject and the usual scatter of the rings are only tested.
 
 **Secrets**
 - No GET's reply or refusal depends on the saved grinder, or on another team's plans, measurements or choice. The results, which are saved apart from those, show the grinder and the choices once the contest is over. This covers the GETs in src/secrecy.stet, and a test fails if the server gains another.
-- The compiler checks that only the night shift and the production day fetch a grinder, and that a team's rows are opened only for that team, for those two or by the store's rules. Neither shift returns anything to its caller. The night shift changes only the teams' measurements and the count of nights, and the production day only its contest and that contest's results.
+- The compiler checks that outside src/state.stet, only the night shift and the production day fetch a grinder, and that a team's rows are opened only for that team, for those two or by the store's rules. Neither shift returns anything to its caller. The night shift changes only the teams' measurements and the count of nights, and the production day only its contest and that contest's results.
 - That the replies to POST and PUT give nothing away is only tested. Nothing checks how long a reply takes.
 
 The proofs trust the store and sign-in, and cover calls that don't panic. They start after a request is read and stop before its reply is written as JSON. So it's only tested that a route saves the plan or choice that was sent, passes on the right caller and nights, and accepts a valid write.
 
 These are checked at run time: the sizes of inputs, and the quotas.
 
-These are only tested too: how a grinder is invented, the usual size of the noise, who may see a contest, and surviving crashes and races.
+These are only tested too: how a grinder is invented, the usual size of the noise, who may see a contest, refusing a name that's invisible or reads like a rival's, and surviving crashes and races.
