@@ -1,12 +1,7 @@
 # Notes
 
 ## Open questions
-- **What makes a night pass?** A circle may play over a real month, or in one afternoon. So a contest either runs by the clock, or its host runs each shift.
-- **What is a team?** One account, whose password its people share. Nothing stops one person from entering under two accounts to get more trials, but the list of teams shows every entry.
-- **Which effects count?** The seven settings and their 21 pairs. The grinder has no interactions of three or more settings, so reports leave those out.
-- **May a host play?** They may, and they see no more than any team. But with no clock, they can run a night or the production day before their rivals are ready. The alternative is to let a host enter only a contest that runs by the clock.
-- **What if the server is down at a shift's time?** Every missed shift runs as soon as it's back, so teams can lose nights, or go unscored, with no chance to act. Until a late shift has run, it still takes plans and choices. The alternatives are to put the rest of the month back, and to refuse changes from the time that a shift is due.
-- **Who may sign up and enter?** Anyone who can reach the server may sign up, and anyone with a contest's id may enter it, under any name that's free. A name may copy a rival's with letters from another alphabet. Nothing is ever removed, so unwanted entries can fill a contest, and enough accounts can fill the server. The alternative is invitations, or a host who approves entries.
+None.
 
 ## Rules that always hold
 1. We're told that two effects are inseparable exactly when their highs and lows were identical, or opposite, across our trials.
@@ -17,8 +12,16 @@
 6. Every team tunes the same grinder, and nobody is shown how it works until the production day is over.
 7. Our score is the rejects that our chosen settings make, and better settings never score worse.
 8. Only the host or the clock runs a shift, and the clock keeps to the times that we were given.
+9. A fit gives us a figure for a term or a setup exactly when our trials settle it, and that figure is the least-squares one.
+10. A fit comes from our own measurements alone, and tells us nothing else about the grinder or another team.
 
 ## Other rules
+- A contest either runs by the clock, or its host runs each shift.
+- A team is one account, whose password its people share. Nothing stops one person from entering under two accounts to get more trials, but the list of teams shows every entry.
+- The effects are the seven settings and their 21 pairs. The grinder has no interactions of three or more settings, so reports and fits leave those out.
+- A host may play, and sees no more than any team. With no clock, they can run a night or the production day before their rivals are ready.
+- If the server is down at a shift's time, every missed shift runs as soon as it's back, so teams can lose nights, or go unscored. Until a late shift has run, it still takes plans and choices.
+- Anyone who can reach the server may sign up, and anyone with a contest's id may enter it, under any name that's free. A name may copy a rival's with letters from another alphabet. Nothing is ever removed, so unwanted entries can fill a contest, and enough accounts can fill the server.
 - A plan of more than eight trials is refused whole. A setup may be repeated, and a team may plan any night ahead.
 - Trials that a team doesn't use are lost. Its report on a night with no plan has no measurements.
 - Effects that never varied have identical or opposite patterns, so they're called inseparable too. With one trial or none, that's all 28.
@@ -31,3 +34,6 @@
 - A login lasts 30 days, so a team may have to log in again before its production day.
 - Names have 1 to 80 characters, and at least one has to be visible. A contest's teams need different names, ignoring case, the amount of space between words and invisible characters.
 - A contest has at most 100 teams. An account hosts at most 1,000 contests, and enters at most 1,000.
+- A term or a prediction is settled if every set of values that fits best agrees on it. That's exact, so one that's nearly tangled still gets its figure, however wild.
+- A fit's figure that's exactly halfway between two tenths goes to the even one, as in a report.
+- A term has to be spelled just as the report spells it, and an empty one is unknown. Like a malformed night, an unknown term gets its 400 before any 403 or 404.

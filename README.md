@@ -54,6 +54,10 @@ The rest are under `/contests/ID`:
 
 If a contest has a `first_shift`, such as `"2030-03-01T22:00:00Z"`, the clock runs it in place of the host: a night every 24 hours, and the production day 24 hours after the last.
 
+**If you host,** know these two things:
+- **Downtime costs teams their nights.** The clock doesn't pause. Every shift that was missed runs as soon as the server is back, one after another, and that may include the production day. Ask teams to save plans ahead, and a choice early.
+- **Entry is open.** Anyone who can reach the server may sign up, and anyone with a contest's id may enter it, even under a second account or a name that looks like a rival's. You can't remove an entry, and a contest is full at 100. So give the id only to your teams, check the list of teams, and keep the server where only your players can reach it.
+
 ## Read a report
 
 `measurements` has each trial's `slot` in its night, its `setup` and its `roughness_nm`. Lower is better. A measurement scatters by about 8 nm, so after eight balanced trials an effect under 12 nm may be noise.
