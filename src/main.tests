@@ -21,6 +21,7 @@ fn begin_playing(owner: TestClient, name: Str, nights: Int) -> Text {
     expect owner.get("{contest}/nights/1/{page}").status() == 200
   }
 
+  expect owner.get("{contest}/fit").status() == 200
   expect owner.put("{contest}/choice", `{"setup":"+++++++"}`).status() == 200
   contest
 }

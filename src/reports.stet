@@ -7,6 +7,7 @@ import server/verbs { Verbs }
 import ./access { Viewer }
 import ./analysis { Analysis, analyze }
 import ./contest { Contest, Night }
+import ./fits { Fit, Term, fit_to }
 import ./production { Results }
 import ./state { State, database }
 import ./trials { Measurement }
@@ -15,6 +16,7 @@ pub fn add_routes(edit router: http.Router<Text>) {
   router.read("GET /contests/:id/nights/:night/report", show_night)
   router.read("GET /contests/:id/report", show_nights)
   router.read("GET /contests/:id/results", show_results)
+  router.with_errors(echo_unknown_term, group => group.read("GET /contests/:id/fit", show_fit))
 }
 
 pub data Report is Json { nights: List<Night>, measurements: List<Measurement>, analysis: Analysis }
@@ -98,6 +100,34 @@ data Wanted is http.Query { night: List<Night> = [] }
 
 fn show_nights(caller: SignedIn<Text>, request: Request, id: Str, wanted: Wanted) -> Report {
   database.read(request, state => report(state, access.viewer_for(caller), id, wanted.night))
+}
+
+// A fit is worked out from the team's report on those nights, and from nothing else.
+pub fn fit(state: State, viewer: Viewer, id: Str, nights: [Night], terms: [Term]) -> Fit {
+  found = report(state, viewer, id, nights)
+  fit_to(found.nights, found.measurements, terms)
+}
+
+// This reads ?night=1&term=feed_rate&term=warm_up.
+data WantedFit is http.Query { night: List<Night> = [], term: List<Text> = [] }
+
+fn show_fit(caller: SignedIn<Text>, request: Request, id: Str, wanted: WantedFit) -> Fit {
+  terms = wanted.term.map(name => Term.read(name) else fail unknown_term(name))
+  database.read(request, state => fit(state, access.viewer_for(caller), id, wanted.night, terms))
+}
+
+// An error's own message is logged, so the caller's text travels beside it.
+fn unknown_term(name: Str) -> error.Error {
+  refusal = error.bad_request(code: "unknown_term")
+  error.with_sentence(refusal, `"{term}" isn't warm_up, or an effect as the report spells it.`, [
+    ("term", name),
+  ])
+}
+
+fn echo_unknown_term(_: Request, failure: error.Error) -> http.Response {
+  (sentence, [(_, name)]) = (failure.sentence() else fail failure) else fail failure
+  message = sentence.replace(`{term}`, name)
+  http.json(400, json.object().put("error", failure.client_code()).put("message", message).finish())
 }
 
 fn show_results(caller: SignedIn<Text>, request: Request, id: Str) -> Results {

@@ -1,6 +1,7 @@
 import server/scenarios { Reply, TestClient, anonymous }
 import server/two_worlds
-import ./designs { foldover, screening }
+import ./designs { foldover, one_at_a_time, screening }
+import ./fits { all_terms }
 import ./scenes { new_team, sign_up, start_contest, submit, with_server }
 
 fn report_at(team: TestClient, path: Str) -> Report { json.decode<Report>(team.get(path).body) }
@@ -68,6 +69,103 @@ test "a report is its nights' measurements, end to end in the order that they ra
       expect found.nights == nights
       expect found.measurements == nights.flat_map(night => by_night[night - 1].measurements)
       expect found.analysis == analyze(found.measurements)
+    }
+  })
+}
+
+test "a fit is made from just the report on its nights, during the contest and after it"
+    with scenarios {
+  with_server(() => {
+    host = sign_up("host")
+    contest = start_contest(host, nights: 3)
+    (red, blue) = (new_team(contest, "red"), new_team(contest, "blue"))
+    for (night, plan) in [(1, screening), (2, foldover)] { _ = submit(red, contest, night, plan) }
+    for night in 1..=3 { _ = submit(blue, contest, night, one_at_a_time) }
+    _ = host.post("{contest}/nights/1/run", "")
+    first_morning = red.get("{contest}/fit")
+    for night in 2..=3 { _ = host.post("{contest}/nights/{night}/run", "") }
+    expect red.get("{contest}/fit?night=1").body == first_morning.body
+
+    both = red.get("{contest}/fit")
+    expect both.json_at("nights") == "[1,2]" and both.int_at("trials") == 16
+    expect both.int_at("trials_short") == 15 and both.int_at("spare_trials") == 1
+    expect host.post("{contest}/production-day", "").status() == 204
+    expect red.get("{contest}/fit").body == both.body
+
+    picks = "term=warm_up&term=wheel_speed*feed_rate&term=feed_rate&term=warm_up"
+    picked: List<Term> = [
+      :effect(:main(:feed_rate)),
+      :effect(:interaction(:wheel_speed, :feed_rate)),
+      :warm_up,
+    ]
+    for team in [red, blue] {
+      for nights in ["", "night=3", "night=3&night=2&night=2"] {
+        found = report_at(team, "{contest}/report?{nights}")
+        for (query, terms) in [("", all_terms), (picks, picked)] {
+          expect team.get("{contest}/fit?{nights}&{query}").body
+            == json.encode(fit_to(found.nights, found.measurements, terms))
+        }
+      }
+    }
+  })
+}
+
+test "before any night, a fit has all of its fields, and each figure is null" with scenarios {
+  with_server(() => {
+    contest = start_contest(sign_up("host"), nights: 1)
+    reply = new_team(contest, "red").get("{contest}/fit")
+    expect reply.status() == 200
+    expect reply.body.starts_with(
+      `{"nights":[],"trials":0,"terms":[{"term":"wheel_speed","change_nm":null,`
+        + `"standard_error_nm":null,"inseparable_from":["work_speed","feed_rate",`
+    )
+    expect reply.body.contains(
+      `{"term":"warm_up","change_nm":null,"standard_error_nm":null,"inseparable_from":[]}],`
+        + `"trials_short":30,"spare_trials":0,"scatter_nm":null,"predictions":[{"setup":"+++++++",`
+    )
+    expect reply.body.ends_with(
+      `{"setup":"-------","roughness_nm":null,"standard_error_nm":null,"times_tried":0}],`
+        + `"suggested_setup":null}`
+    )
+  })
+}
+
+test "a fit's suggestion doesn't become the team's choice" with scenarios {
+  with_server(() => {
+    host = sign_up("host")
+    contest = start_contest(host, nights: 1)
+    red = new_team(contest, "red")
+    _ = submit(red, contest, 1, screening)
+    _ = host.post("{contest}/nights/1/run", "")
+    fitted = red.get("{contest}/fit?term=feed_rate")
+    expect fitted.text_at("suggested_setup") == fitted.text_at("predictions.0.setup")
+    expect red.get("{contest}/choice").status() == 404
+  })
+}
+
+test "a fit names an unknown term, and refuses whatever the report does" with scenarios {
+  with_server(() => {
+    host = sign_up("host")
+    contest = start_contest(host, nights: 2)
+    (red, stranger) = (new_team(contest, "red"), sign_up("stranger"))
+    for name in ["feed", "feed_rate*wheel_speed", "Warm_up", "", `a"b\{term}`] {
+      refusal = red.get("{contest}/fit?term=warm_up&term={name.percent_encode()}")
+      expect refusal.status() == 400 and refusal.text_at("error") == "unknown_term"
+      expect refusal.text_at("message").starts_with("\"{name}\" isn't")
+    }
+
+    cases = [
+      (red, "night=1", 404),
+      (red, "night=32", 400),
+      (red, "night=first", 400),
+      (host, "", 403),
+      (stranger, "", 404),
+      (anonymous(), "", 401),
+    ]
+    for (caller, query, status) in cases {
+      refusal = caller.get("{contest}/fit?{query}")
+      expect refusal.status() == status
+      expect refusal.body == caller.get("{contest}/report?{query}").body
     }
   })
 }

@@ -5,6 +5,7 @@ import server/private_rows { Private }
 import ./access { Viewer }
 import ./contest { Night }
 import ./contests { ContestList, ContestView }
+import ./fits { Fit, Term }
 import ./grinder { Grinder }
 import ./plans { Choice, PlanBody }
 import ./production { Results }
@@ -19,12 +20,14 @@ pub type Get =
   | plan(id: Text, night: Night)
   | choice(id: Text)
   | report(id: Text, nights: List<Night>)
+  | fit(id: Text, nights: List<Night>, terms: List<Term>)
   | results(id: Text)
 
 fn Get.is_about(self, contest_id: Str) -> Bool {
   match self {
     :contests => false
-    :contest(id) | :plan(id, _) | :choice(id) | :report(id, _) | :results(id) => id == contest_id
+    :contest(id) | :plan(id, _) | :choice(id) | :report(id, _) | :fit(id, _, _) | :results(id) =>
+      id == contest_id
   }
 }
 
@@ -34,6 +37,7 @@ type Reply =
   | plan(PlanBody)
   | choice(Choice)
   | report(Report)
+  | fit(Fit)
   | results(Results)
   | refused(error.Error)
 
@@ -45,6 +49,7 @@ fn reply_to(state: State, viewer: Viewer, get: Get) -> Reply {
       :plan(id, night) => :plan(plans.saved_plan(state, viewer, id, night))
       :choice(id) => :choice(plans.saved_choice(state, viewer, id))
       :report(id, nights) => :report(reports.report(state, viewer, id, nights))
+      :fit(id, nights, terms) => :fit(reports.fit(state, viewer, id, nights, terms))
       :results(id) => :results(reports.results(state, viewer, id))
     }
   } catch refusal {

@@ -12,6 +12,7 @@ test "the proofs cover every GET of stored data" with scenarios {
       "/contests",
       "/contests/:id",
       "/contests/:id/choice",
+      "/contests/:id/fit",
       "/contests/:id/nights/:night/plan",
       "/contests/:id/nights/:night/report",
       "/contests/:id/report",
@@ -35,7 +36,11 @@ fn seen_in(reply: scenarios.Reply, id: Str) -> Text {
     line.lower_ascii().cut(':').0 is not "content-length" | "date" | "x-request-id"
   })
 
-  body = without_values_of("roughness_nm", without_values_of("change_nm", reply.body))
+  var body = copy reply.body
+  for field in ["roughness_nm", "change_nm", "standard_error_nm", "scatter_nm"] {
+    body = without_values_of(field, body)
+  }
+
   "{reply.status()} {headers} {body}".replace(id, "ID")
 }
 
