@@ -1,5 +1,8 @@
+import random { Rng }
+import ./analysis { analyze }
 import ./designs { foldover, measured, screening, setup }
 import ./estimates { estimate }
+import ./fit_model { model_fit }
 import ./trials { Setting }
 
 const settings = "wheel_speed work_speed feed_rate depth_of_cut coolant_flow dress_lead spark_out"
@@ -122,4 +125,106 @@ test "setups that are shown as equal go by their signs, even if one is a little 
   fit = fit_of(trials, "wheel_speed")
   expect fit.predictions.all(found => found.roughness == 500.0)
   expect fit.suggested_setup == setup("+++++++")
+}
+
+// The model's floats are good to far less than the extra millionth.
+fn is_rounded(shown: Tenths?, exact: F64?) -> Bool {
+  value = exact else return shown is none
+  shown is some(tenths) and (F64(tenths.units) / 10.0 - value).abs() <= 0.050_001
+}
+
+fn compare_with_model(trials: [Measurement], asked: [Term]) -> Fit {
+  fit = fit_to([], trials, asked)
+  report = analyze(trials)
+  all_names = report.estimates.map(found => "{found.effect}") + ["warm_up"]
+  names = all_names.filter(name => asked.is_empty() or asked.any(term => "{term}" == name))
+  signs = fit.predictions.map(found => "{found.setup}")
+  expect fit.terms.map(found => "{found.term}") == names
+  expect signs.size == 128 and Set.of(signs).size == 128
+
+  model = model_fit(trials, names, signs)
+  expect fit.trials == trials.size and is_rounded(fit.scatter, model.scatter)
+  expect fit.trials_short == names.size + 1 - model.rank
+  expect fit.spare_trials == trials.size - model.rank
+  for at, found in fit.terms {
+    expect is_rounded(found.change, model.figures[at]?.value)
+    expect is_rounded(found.standard_error, model.figures[at]?.standard_error)
+    groups = report.warnings.filter(warning => {
+      warning.kind is :inseparable and warning.effects.any(effect => "{effect}" == names[at])
+    })
+
+    expect found.inseparable_from
+      == groups.flat_map(group => group.effects.filter(effect => "{effect}" != names[at]))
+  }
+
+  for at, found in fit.predictions {
+    expect is_rounded(found.roughness, model.figures[names.size + at]?.value)
+    expect is_rounded(found.standard_error, model.figures[names.size + at]?.standard_error)
+    expect found.times_tried == trials.count(trial => "{trial.setup}" == signs[at])
+    expect at == 0 or comes_before(fit.predictions[at - 1], found)
+  }
+
+  expect fit.suggested_setup == if given(fit).size == 128 { some(setup(signs[0])) } else { none }
+  fit
+}
+
+fn comes_before(a: Prediction, b: Prediction) -> Bool {
+  if a.roughness == b.roughness {
+    first = Setting.all.first_where(it => a.setup.is_high(it) != b.setup.is_high(it))
+    return first is some(setting) and a.setup.is_high(setting)
+  }
+
+  a.roughness is some(smoother) and (b.roughness is none or smoother < (b.roughness else smoother))
+}
+
+fn random_night(edit rng: Rng, pool: [Setup], size: Int) -> List<Measurement> {
+  List.filled_by(size, at => Measurement {
+    slot: at + 1,
+    setup: pool[rng.below(pool.size)],
+    roughness: rng.between(150, 900),
+  })
+}
+
+// Drawing from a few setups, or with some settings held, makes for tangles.
+test "a fit agrees with a slow model" (seed: u32) {
+  set_time_limit(120s)
+  var rng = random.new(seed), pool = all_setups(), trials = List<Measurement>()
+  rng.shuffle(edit pool)
+  for setting in Setting.all {
+    if rng.below(10) == 0 { pool.retain(found => found.is_high(setting)) }
+  }
+
+  pool.truncate([3, 8, 16, 32, 128][rng.below(5)])
+  longest = [1, 3, 8, 8][rng.below(4)]
+  for _ in 0..rng.below(9) {
+    trials.append(random_night(edit rng, pool, rng.between(1, longest)))
+  }
+
+  var terms = copy all_terms
+  rng.shuffle(edit terms)
+  terms.truncate([0, 1, 3, 7, 14, 28][rng.below(6)])
+  _ = compare_with_model(trials, terms + terms.first_items(1))
+}
+
+test "it agrees on all 29 terms, from too few trials to a full month" {
+  set_time_limit(120s)
+  var rng = random.new(1), month = List<Measurement>()
+  for _ in 0..31 { month.append(random_night(edit rng, all_setups(), 8)) }
+  size = each(29, 30, 31, 34, 36, 248)
+  fit = compare_with_model(month[..size], [])
+  if size == 248 { expect fit.trials_short == 0 and given(fit).size == 128 }
+}
+
+// A search found these. One nm more in a single trial can move a term by over 1,000.
+const nearly_tangled = "+---+-+ +--+++- -+++--- ++----- +++++++ +++--++ -++-+-+ -+++-++ "
+  + "--++-+- ++-++++ -+-+--- -++--+- --++--- -+-+-++ +---+++ ++-++-+ "
+  + "+-++--- ++---++ -+--++- -----+- -++++-- ---+--- ++++--+ +-+-+-+ "
+  + "--+++-+ -+++++- +--+-++ ---++++ ----++- ++++-+-"
+
+test "nearly tangled is still settled" {
+  var trials = measured(nearly_tangled, (_, slot) => uneven[slot - 1])
+  trials.push(Measurement { ..trials[0], roughness: 0 })
+  fit = compare_with_model(trials, [])
+  expect fit.trials_short == 0 and given(fit).size == 128
+  expect fit.terms.any(found => found.standard_error is some(nm) and nm > 100_000.0)
 }
