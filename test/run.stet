@@ -12,6 +12,7 @@ data Joined is Json { token: Text }
 data Contest is Json { id: Text }
 data Trial { setup: Text }
 data Report is Json { measurements: List<Trial> }
+data Fit is Json { trials: Int, trials_short: Int, scatter_nm: F64 }
 data Standing { team: Text, setup: Text, rejects: Int }
 data Results is Json { standings: List<Standing>, best_rejects: Int }
 
@@ -86,6 +87,15 @@ fn main() {
     report = team.get_json<Report>("/contests/{id}/report")
     if report.measurements.map(trial => trial.setup) != trials_of(number) {
       panic("a team's trials aren't the ones that it submitted")
+    }
+
+    asked_at = Clock.monotonic()
+    fit = team.get_json<Fit>("/contests/{id}/fit")
+    if Clock.monotonic() - asked_at > 1s { panic("a fit of a full month took over a second") }
+
+    // With every term, only the noise of about 8.5 nm is left. Chance moves that by about 0.4.
+    if fit.trials != 8 * nights or fit.trials_short != 0 or not (5.7 < fit.scatter_nm < 11.3) {
+      panic("a full month's fit doesn't explain the grinder")
     }
   }
 
