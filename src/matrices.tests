@@ -31,3 +31,9 @@ test "the inverse undoes the matrix, apart from its blind spots" (rows: List<[En
     expect matrix.map(row => dot(row, undone)) == column.map(n => inverse.scale.mul_int(n))
   }
 }
+
+test "solving finds a vector, or else there's none" {
+  inverse = invert([[2, 2, 1], [2, 2, 1], [1, 1, 3]])
+  expect inverse.solve([1, 1, 0]) is some(vector) and shown([vector]) == "3 0 -1"
+  expect inverse.solve([1, 0, 0]) is none
+}
