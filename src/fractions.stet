@@ -13,8 +13,16 @@ pub fn Fraction.mul(self, other: Fraction) -> Fraction {
 }
 
 pub fn Fraction.rounded(self) -> Tenths {
+  claim @rounds_to(result)
+
   tenths = @numerator.mul_int(10).div_rounded(@denominator, :half_even)?.to_int()
   Tenths.units(tenths else panic("a figure is under 10^17 nm"))
+}
+
+// No other tenth is nearer.
+pub spec fn Fraction.rounds_to(self, tenths: Tenths) -> Bool {
+  error = tenths.units * @denominator.value() - 10 * @numerator.value()
+  -@denominator.value() <= 2 * error <= @denominator.value()
 }
 
 pub fn Fraction.rounded_root(self) -> Tenths {

@@ -104,6 +104,16 @@ fn show_nights(caller: SignedIn<Text>, request: Request, id: Str, wanted: Wanted
 
 // A fit is worked out from the team's report on those nights, and from nothing else.
 pub fn fit(state: State, viewer: Viewer, id: Str, nights: [Night], terms: [Term]) -> Fit {
+  spec contest = state.contests.row(id)
+  spec is_team = contest is not none and state.teams.row((id, viewer.id())) is not none
+  claim succeeds == (is_team and every night in nights { night <= (contest?.nights_run else 0) })
+
+  claim if succeeds and contest is some(entered) {
+    own = wanted_nights(entered, nights)
+      .flat_map(night => saved_trials(state, id, viewer.id(), night))
+    result.is_true_to(own, terms)
+  }
+
   found = report(state, viewer, id, nights)
   fit_to(found.nights, found.measurements, terms)
 }
