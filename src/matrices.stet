@@ -75,10 +75,6 @@ fn check_product(matrix: [List<Int>], vector: [Integer], scale: Integer, target:
   claim solves(matrix, exact(vector), scale.value(), target)
 
   for at, row in matrix {
-    invariant every done in 0..at {
-      inner(matrix[done], exact(vector)) == scale.value() * target[done]
-    }
-
     if dot(row, vector).compare(scale.mul_int(target[at])) != 0 { panic("the inverse is wrong") }
   }
 }

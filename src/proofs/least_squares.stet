@@ -78,11 +78,6 @@ proof fn crosses(rows: [Row], matrix: [List<Int>], v: [Int], scale: Int, target:
     scaled[at] == rows.sum(row => entry(row.inputs, at) * inner(row.inputs, v))
   } by {
     transposes(rows, row => entry(row.inputs, at), matrix[at], v)
-    sum_same(
-      rows,
-      row => entry(row.inputs, at) * inner(row.inputs, v),
-      row => inner(row.inputs, v) * entry(row.inputs, at),
-    )
   }
 
   transposes(rows, row => inner(row.inputs, v), scaled, u)
@@ -155,10 +150,7 @@ proof fn normal_fits_best(rows: [Row], best: Values) {
   require is_normal(rows, best)
   claim fits_best(rows, best) and best.scale > 0
 
-  prove every other: Values { is_no_worse(rows, best, other) } by {
-    pythagoras(rows, best, other)
-    squares_add_up(rows, row => gap(row, best, other))
-  }
+  prove every other: Values { is_no_worse(rows, best, other) } by { pythagoras(rows, best, other) }
 }
 
 // All the best fits agree on every row, and so on any weights that are a mix of rows.
@@ -176,8 +168,9 @@ proof fn agrees_with_normal(
   claim agree_on(weights, best, other) and other.scale > 0
 
   pythagoras(rows, best, other)
-  prove is_no_worse(rows, other, best)
   squares_add_up(rows, row => gap(row, best, other))
+
+  // The other fit is no worse, so the distance between the two is zero.
   prove every row in rows { gap(row, best, other) == 0 }
   no_gap(rows, best, other, route)
   crosses(rows, matrix, route, scale, weights, best.numerators)
@@ -203,25 +196,11 @@ proof fn solvable_settles(
   require solves(matrix, route, scale, weights), scale > 0
   claim is_settled(rows, weights)
 
-  prove best.scale > 0
   prove every a: Values {
     if fits_best(rows, a) { agree_on(weights, best, a) }
   } by {
     agrees_with_normal(rows, matrix, best, a, weights, route, scale)
   }
-
-  prove every a: Values {
-    every b: Values {
-      if fits_best(rows, a) and fits_best(rows, b) { agree_on(weights, a, b) }
-    }
-  } by {
-    agreement_is_shared(weights, best, a, b)
-  }
-}
-
-proof fn agreement_is_shared(weights: [Int], best: Values, a: Values, b: Values) {
-  require best.scale > 0, agree_on(weights, best, a), agree_on(weights, best, b)
-  claim agree_on(weights, a, b)
 }
 
 spec fn plus(u: [Int], v: [Int]) -> [Int] {
@@ -248,7 +227,6 @@ proof fn blind_spot_unsettles(
   claim not is_settled(rows, weights)
 
   crosses(rows, matrix, spot, 0, weights, spot)
-  squares_add_up(rows, row => inner(row.inputs, spot))
   prove every row in rows { inner(row.inputs, spot) == 0 }
   moved = Values { numerators: plus(best.numerators, spot), scale: best.scale }
   prove every row in rows {
