@@ -47,6 +47,7 @@ The rest are under `/contests/ID`:
 | `PUT`, `GET /nights/N/plan` | a team | Its 1 to 8 `trials`, in order. It can replace them until that night runs |
 | `GET /nights/N/report` | a team | That night's report |
 | `GET /report` | a team | One report on all its nights, or on some, as in `?night=1&night=2` |
+| `GET /fit` | a team | Fits the effects together, and predicts every setup. It takes `night=` as the report does, and `term=` |
 | `PUT`, `GET /choice` | a team | Its `setup` for the production day |
 | `POST /nights/N/run` | host | Runs the next night for every team |
 | `POST /production-day` | host | Ends the contest, after its last night |
@@ -76,6 +77,32 @@ If a contest has a `first_shift`, such as `"2030-03-01T22:00:00Z"`, the clock ru
 | `partly_tangled` | The highs and lows of these partly follow those of other effects, which leak into them. That can happen in a balanced plan too |
 | `warm_up` | The highs of these ran a slot or more before or after their lows, going by the `high_ran_later_by` that's shown. That's rounded to a tenth, so a gap of 0.95 counts |
 
+## From a fit to a choice
+
+A report estimates each effect alone, so once nights are pooled unevenly, effects leak into one another. A fit estimates them together, by least squares. Roughness is a baseline, plus half of each picked effect where it's high, minus half where it's low, plus `warm_up` times the trial's slot.
+
+There are 29 *terms*: the 28 effects, spelled as in the report, and `warm_up`. Name some, as in `?term=feed_rate&term=wheel_speed*feed_rate&term=warm_up`, or none to get them all. A figure is null unless your trials *settle* it, which means that all the sets of values that fit best agree on it.
+
+1. **Get enough trials.** `call $contest/fit` shows `trials_short`. At least that many more are needed to settle every term, so all 29 take four nights or more. Until then, pick fewer.
+2. **Keep the terms that matter:** `warm_up`, and those whose `change_nm` is more than about twice its `standard_error_nm`.
+3. **Check the scatter.** A `scatter_nm` well above 8 nm suggests a missing term. With few `spare_trials` it's only a rough guide.
+4. **Choose.** `suggested_setup` never becomes your choice by itself, so send it before the production day. Once `trials_short` is 0, it isn't null:
+
+```sh
+setup=$(call "$contest/fit" | field suggested_setup)  # Add ?term=… for the terms that you kept.
+call -X PUT $contest/choice --json "{\"setup\":\"$setup\"}"
+```
+
+| Field | Meaning |
+|-|-|
+| `nights`, `trials` | The nights, as in the report, and their number of measurements |
+| `terms` | Each picked `term`, with its `change_nm` from low to high (for `warm_up`, from one slot to the next), its `standard_error_nm`, and the effects that it's `inseparable_from`, picked or not. Leaving one of those out doesn't untangle it. Three or more terms can be tangled although no two are inseparable |
+| `trials_short` | The picked terms, plus one for the baseline, minus the *rank*, which is how many independent things the trials determine |
+| `spare_trials` | `trials` minus the rank. With none, the scatter and every standard error are null |
+| `scatter_nm` | How far a measurement typically lies from the fit |
+| `predictions` | All 128 setups, each with its `setup`, its `roughness_nm` at slot 8 (the warm machine), the `standard_error_nm` of that mean, and its `times_tried`. The smoothest comes first and nulls last. Ties go by the first sign that differs, `+` first |
+| `suggested_setup` | The first prediction's setup, or null if any prediction is null |
+
 ## Read the results
 
 On the production day the machine warms by one trial's worth every 25 rings, until it's as warm as in a night's eighth trial. A ring scatters by about 40 nm, and is a reject if it's rougher than `limit_nm`. That's 80 nm above what `best_setup` gives on the warm machine.
@@ -85,6 +112,12 @@ On the production day the machine warms by one trial's worth every 25 rings, unt
 - A team gets a report on any nights that have run. It has all of that team's saved measurements for those nights, in order and each once, and no others.
 - Two of its effects are called inseparable exactly when their patterns are identical or opposite across its trials. Each warning's equation, with its minus signs, holds in every trial. Writing that equation as text is only tested, and so is the list of 28 effects.
 - `change_nm` and `high_ran_later_by` are the differences of the two means, to the nearest tenth. `partly_tangled_with` has just the effects that leak in by a third or more and aren't inseparable. The other three warnings name just the effects whose estimates show a reason for them. That their words give the true reason is only tested.
+
+**Fits**
+- A team gets a fit on any nights that have run, made from all of its own saved measurements for those nights, and no others.
+- A picked term or a setup has a figure exactly when all the sets of values with the smallest sum of squared residuals agree on it, and it's their figure to the nearest tenth. This rests on a check of the solver's answers that's made on every call, and that gives 500 in place of a wrong figure. That the check always passes is only tested.
+- Each of the 128 setups is predicted once, with the right `times_tried`. The suggestion is null just when a prediction is. Otherwise it's the first, and none is shown as smoother. `inseparable_from` has just the other effects whose patterns are identical or opposite.
+- These are only tested, mostly against a slow model that works another way: the standard errors, `scatter_nm`, `trials_short`, `spare_trials`, the order of ties and of the later predictions, `nights`, the list of 29 terms and reading their names. So is that a fit of 31 full nights takes under a second.
 
 **Saved data,** for every route and for the clock
 - A contest keeps its host, its number of nights and its grinder. A team enters itself before the end, and is never removed or renamed.
@@ -100,7 +133,7 @@ On the production day the machine warms by one trial's worth every 25 rings, unt
 - The compiler checks that outside src/state.stet, only the night shift and the production day fetch a grinder, and that a team's rows are opened only for that team, for those two or by the store's rules. Neither shift returns anything to its caller. The night shift changes only the teams' measurements and the count of nights, and the production day only its contest and that contest's results.
 - That the replies to POST and PUT give nothing away is only tested. Nothing checks how long a reply takes.
 
-The proofs trust the store and sign-in, and cover calls that don't panic. They start after a request is read and stop before its reply is written as JSON. So it's only tested that a route saves the plan or choice that was sent, passes on the right caller and nights, and accepts a valid write.
+The proofs trust the store and sign-in, and cover calls that don't panic. They start after a request is read and stop before its reply is written as JSON. So it's only tested that a route saves the plan or choice that was sent, passes on the right caller, nights and terms, and accepts a valid write.
 
 These are checked at run time: the sizes of inputs, and the quotas.
 
