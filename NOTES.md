@@ -1,7 +1,7 @@
 # Notes
 
 ## Open questions
-None.
+- **May a trimmed report leave out any `inseparable` warning?** The ticket on `effect=` says that a warning names only picked effects, but rule 1 and SPEC.md say that every inseparable pair is reported. Trimmed as the ticket says, a report on README.md's plan with `?effect=wheel_speed` would show that estimate with no word of the three pairs that it can't be told from. So rule 1 wins, and those warnings stay whole. If rule 1 need only cover the picked effects, the groups with no picked effect could be dropped.
 
 ## Rules that always hold
 1. We're told that two effects are inseparable exactly when their highs and lows were identical, or opposite, across our trials.
@@ -14,6 +14,8 @@ None.
 8. Only the host or the clock runs a shift, and the clock keeps to the times that we were given.
 9. A fit gives us a figure for a term or a setup exactly when our trials settle it, and that figure is the least-squares one.
 10. A fit comes from our own measurements alone, and tells us nothing else about the grinder or another team.
+11. Picking effects never changes an estimate that we're shown.
+12. We get an estimate for every effect that we picked, once, and for no other.
 
 ## Other rules
 - A contest either runs by the clock, or its host runs each shift.
@@ -37,3 +39,5 @@ None.
 - A term or a prediction is settled if every set of values that fits best agrees on it. That's exact, so one that's nearly tangled still gets its figure, however wild.
 - A fit's figure that's exactly halfway between two tenths goes to the even one, as in a report.
 - A term has to be spelled just as the report spells it, and an empty one is unknown. Like a malformed night, an unknown term gets its 400 before any 403 or 404.
+- A trimmed report has every `inseparable` warning of the full one, whole, whatever was picked (rule 1). Its other warnings name only picked effects.
+- A picked effect has to be spelled just as the report spells it, so `warm_up` and an empty name are unknown. The first unknown one is named in a 400, which comes before any 403 or 404.
