@@ -9,21 +9,26 @@ pub data Warning { kind: WarningKind, effects: List<Effect>, message: Text }
 
 pub data Analysis is Json { estimates: List<Estimate>, warnings: List<Warning> }
 
-pub fn analyze(measurements: [Measurement]) -> Analysis uses nothing {
-  claim result.is_true_to(measurements)
+// Estimates the effects in `picked`, or if that's empty, all of them.
+pub fn analyze(measurements: [Measurement], picked: [Effect] = []) -> Analysis uses nothing {
+  claim result.is_true_to(measurements, picked)
 
-  estimates = all_effects.map(effect => estimate(effect, measurements))
+  effects = all_effects.filter(effect => picked.is_empty() or picked.has(effect))
+  estimates = effects.map(effect => estimate(effect, measurements))
+
+  // A team is told of every inseparable pair, whatever it picks. That's rule 1 in NOTES.md.
   warnings = inseparable_groups(measurements.map(trial => trial.setup)) + cautions(estimates)
   Analysis { estimates, warnings }
 }
 
-// Every effect is estimated from these measurements, the warnings agree with the estimates, and
-// just the right pairs are called inseparable, with the right signs.
-pub spec fn Analysis.is_true_to(self, measurements: [Measurement]) -> Bool {
+// Each picked effect is estimated from these measurements, the warnings agree with the estimates,
+// and just the right pairs are called inseparable, picked or not, with the right signs.
+pub spec fn Analysis.is_true_to(self, measurements: [Measurement], picked: [Effect]) -> Bool {
+  effects = all_effects.filter(effect => picked.size == 0 or picked.has(effect))
   setups = measurements.map(trial => trial.setup)
-  @estimates.size == all_effects.size
+  @estimates.size == effects.size
     and (every at, found in @estimates {
-      found.effect == all_effects[at] and found.is_true_to(measurements)
+      found.effect == effects[at] and found.is_true_to(measurements)
     })
     and cautions_agree(@warnings, @estimates)
     and (every a in all_effects {

@@ -1,4 +1,5 @@
-import ./designs { foldover, measured, one_at_a_time, screening, twelve_trials }
+import ./designs { foldover, measured, mixed, one_at_a_time, screening, twelve_trials }
+import ./estimates { Tenths }
 import ./trials { Plan, Setting }
 
 fn warnings(plan: Str, kind: WarningKind) -> List<Warning> {
@@ -136,4 +137,76 @@ test "the reason that a warning gives is true of the trials" (drawn: Plan, rever
 test "no effect is in two groups" (measurements: List<Measurement>) {
   groups = analyze(measurements).warnings.filter(warning => warning.kind is :inseparable)
   expect all_effects.all(effect => groups.count(group => group.effects.has(effect)) <= 1)
+}
+
+fn named(names: Str) -> List<Effect> {
+  names.words().map(name => Effect.read(name) else panic("that isn't an effect"))
+}
+
+// Returns the analysis of the mixed plan, with these effects picked.
+fn mixed_night(names: Str) -> Analysis {
+  values = [480, 520, 470, 530, 490, 510, 540, 500]
+  analyze(measured(mixed, (_, slot) => values[slot - 1]), named(names))
+}
+
+fn Analysis.figures(self) -> List<(Text, Tenths?, Tenths?)> {
+  @estimates.map(found => ("{found.effect}", found.change, found.high_ran_later_by))
+}
+
+fn Analysis.warned(self) -> List<Text> {
+  @warnings.map(warning => "{warning.kind}: {warning.effects.map(effect => "{effect}").join(" ")}")
+}
+
+test "picked effects come in the usual order, and the warnings name only them" {
+  trimmed = mixed_night("feed_rate wheel_speed")
+  expect trimmed.figures() == [("wheel_speed", -40.0, -0.5), ("feed_rate", -20.0, -3.0)]
+  expect trimmed.estimates[1].partly_tangled_with == named("work_speed work_speed*feed_rate")
+  expect trimmed.warned() == ["partly_tangled: wheel_speed feed_rate", "warm_up: feed_rate"]
+  expect trimmed.warnings.map(warning => warning.message)
+    == mixed_night("").warnings.map(warning => warning.message)
+}
+
+test "a repeated pick counts once, and a warning about no picked effect is dropped" {
+  trimmed = mixed_night("spark_out spark_out")
+  expect trimmed.figures() == [("spark_out", -24.0, 0.3)]
+  expect trimmed.warned() == ["partly_tangled: spark_out"]
+}
+
+test "picking a pair doesn't pick its settings" {
+  pair = "wheel_speed*work_speed"
+  trimmed = mixed_night(pair)
+  expect trimmed.figures() == [(pair, 25.0, -2.0)]
+  expect trimmed.warned() == ["partly_tangled: {pair}", "warm_up: {pair}"]
+}
+
+test "picking one effect doesn't hide what it's inseparable from" {
+  trimmed = analyze(measured(screening, (_, _) => 400), named("wheel_speed"))
+  expect trimmed.warned()[0]
+    == "inseparable: wheel_speed work_speed*depth_of_cut feed_rate*coolant_flow dress_lead*spark_out"
+  expect trimmed.warnings[..7] == warnings(screening, :inseparable)
+  expect trimmed.warned()[7..] == ["warm_up: wheel_speed"]
+}
+
+// Trims a full analysis by hand, as a team would.
+fn crossed_out(take full: Analysis, picked: [Effect]) -> Analysis {
+  full.estimates.retain(found => picked.has(found.effect))
+  for edit warning in full.warnings {
+    if warning.kind is not :inseparable { warning.effects.retain(effect => picked.has(effect)) }
+  }
+
+  full.warnings.retain(warning => not warning.effects.is_empty())
+  full
+}
+
+type EffectNumber = Int where 0 <= it < 28
+
+test "a trimmed analysis is the full one, with the other effects crossed out" (
+  drawn: List<Measurement>,
+  first: EffectNumber,
+  others: List<EffectNumber>,
+) {
+  plan = each("", "+-+-+-+", screening, mixed, twelve_trials)
+  trials = each(drawn, measured(plan, (_, slot) => 400 + slot * slot))
+  picked = [all_effects[first]] + others.map(at => all_effects[at])
+  expect analyze(trials, picked) == crossed_out(analyze(trials), picked)
 }

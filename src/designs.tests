@@ -15,6 +15,9 @@ pub const foldover = "+++---+ -++++-- +-++-+- --+-+++ ++--++- -+-+-++ +--++-+ --
 pub const twelve_trials = "++-+++- -++-+++ +-++-++ -+-++-+ --+-++- ---+-++ "
   + "+---+-+ ++---+- +++---+ -+++--- +-+++-- -------"
 
+// Eight trials in which effects leak into one another, though no two are inseparable.
+pub const mixed = "++++--+ --++++- +-+--+- ---+++- +--+-++ -++-+-- -----+- +-----+"
+
 pub const one_at_a_time = "------- +------ -+----- --+---- ---+--- ----+-- -----+- ------+"
 
 // Runs the plan, eight trials to a night, on a machine whose roughness is given by setup and slot.

@@ -39,7 +39,7 @@ pub fn report(state: State, viewer: Viewer, id: Str, asked: [Night]) -> Report {
       .filter(night => saved_trials(state, id, viewer.id(), night).size > 0)
   }
 
-  claim if succeeds { result.analysis.is_true_to(result.measurements) }
+  claim if succeeds { result.analysis.is_true_to(result.measurements, []) }
 
   entered = viewer.entered_contest(state, id)
   if asked.any(night => night > entered.nights_run) {
@@ -64,7 +64,7 @@ pub fn report(state: State, viewer: Viewer, id: Str, asked: [Night]) -> Report {
 }
 
 fn report_on(runs: [(Night, List<Measurement>)]) -> Report {
-  claim result.analysis.is_true_to(result.measurements)
+  claim result.analysis.is_true_to(result.measurements, [])
 
   nights = runs.filter(((_, trials)) => not trials.is_empty()).map(((night, _)) => night)
   measurements = runs.flat_map(((_, trials)) => trials)
