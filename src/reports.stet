@@ -7,22 +7,27 @@ import server/verbs { Verbs }
 import ./access { Viewer }
 import ./analysis { Analysis, analyze }
 import ./contest { Contest, Night }
+import ./effects { Effect }
 import ./fits { Fit, Term, fit_to }
 import ./production { Results }
 import ./state { State, database }
 import ./trials { Measurement }
 
 pub fn add_routes(edit router: http.Router<Text>) {
-  router.read("GET /contests/:id/nights/:night/report", show_night)
-  router.read("GET /contests/:id/report", show_nights)
+  router.with_errors(echo_unknown_name, group => {
+    group.read("GET /contests/:id/nights/:night/report", show_night)
+    group.read("GET /contests/:id/report", show_nights)
+    group.read("GET /contests/:id/fit", show_fit)
+  })
+
   router.read("GET /contests/:id/results", show_results)
-  router.with_errors(echo_unknown_term, group => group.read("GET /contests/:id/fit", show_fit))
 }
 
 pub data Report is Json { nights: List<Night>, measurements: List<Measurement>, analysis: Analysis }
 
-// Covers the nights in `asked`, or if that's empty, all that have run.
-pub fn report(state: State, viewer: Viewer, id: Str, asked: [Night]) -> Report {
+// Covers the nights in `asked`, or if that's empty, all that have run. Likewise, it estimates the
+// effects in `picked`, or else all of them.
+pub fn report(state: State, viewer: Viewer, id: Str, asked: [Night], picked: [Effect]) -> Report {
   spec contest = state.contests.row(id)
   spec nights_run = contest?.nights_run else 0
   spec is_team = contest is not none and state.teams.row((id, viewer.id())) is not none
@@ -39,7 +44,7 @@ pub fn report(state: State, viewer: Viewer, id: Str, asked: [Night]) -> Report {
       .filter(night => saved_trials(state, id, viewer.id(), night).size > 0)
   }
 
-  claim if succeeds { result.analysis.is_true_to(result.measurements, []) }
+  claim if succeeds { result.analysis.is_true_to(result.measurements, picked) }
 
   entered = viewer.entered_contest(state, id)
   if asked.any(night => night > entered.nights_run) {
@@ -60,15 +65,15 @@ pub fn report(state: State, viewer: Viewer, id: Str, asked: [Night]) -> Report {
     == nights.flat_map(night => saved_trials(state, id, viewer.id(), night))
   prove runs.filter(run => run.1.size > 0).map(run => run.0)
     == nights.filter(night => saved_trials(state, id, viewer.id(), night).size > 0)
-  report_on(runs)
+  report_on(runs, picked)
 }
 
-fn report_on(runs: [(Night, List<Measurement>)]) -> Report {
-  claim result.analysis.is_true_to(result.measurements, [])
+fn report_on(runs: [(Night, List<Measurement>)], picked: [Effect]) -> Report {
+  claim result.analysis.is_true_to(result.measurements, picked)
 
   nights = runs.filter(((_, trials)) => not trials.is_empty()).map(((night, _)) => night)
   measurements = runs.flat_map(((_, trials)) => trials)
-  Report { nights, measurements, analysis: analyze(measurements) }
+  Report { nights, measurements, analysis: analyze(measurements, picked) }
 }
 
 // A night that's named twice still counts once.
@@ -91,15 +96,32 @@ spec fn saved_trials(state: State, id: Str, team_id: Str, night: Night) -> [Meas
   state.runs.row((id, team_id, night))?.read(private_rows.read_as(team_id)) else []
 }
 
-fn show_night(caller: SignedIn<Text>, request: Request, id: Str, night: Night) -> Report {
-  show_nights(caller, request, id, Wanted { night: [night] })
+// This reads ?effect=feed_rate&effect=wheel_speed*feed_rate.
+data WantedEffects is http.Query { effect: List<Text> = [] }
+
+// The night is read after the effects, since an unknown effect's 400 comes before any 404.
+fn show_night(
+  caller: SignedIn<Text>,
+  request: Request,
+  id: Str,
+  night: http.Later<Night>,
+  wanted: WantedEffects,
+) -> Report {
+  picked = read_effects(wanted.effect)
+  nights = [night.read()]
+  database.read(request, state => report(state, access.viewer_for(caller), id, nights, picked))
 }
 
-// This reads ?night=1&night=2. With no nights, the report covers all that have run.
-data Wanted is http.Query { night: List<Night> = [] }
+// This reads ?night=1&night=2&effect=feed_rate.
+data Wanted is http.Query { night: List<Night> = [], effect: List<Text> = [] }
 
 fn show_nights(caller: SignedIn<Text>, request: Request, id: Str, wanted: Wanted) -> Report {
-  database.read(request, state => report(state, access.viewer_for(caller), id, wanted.night))
+  (nights, picked) = (wanted.night, read_effects(wanted.effect))
+  database.read(request, state => report(state, access.viewer_for(caller), id, nights, picked))
+}
+
+fn read_effects(names: [Text]) -> List<Effect> {
+  names.map(name => Effect.read(name) else fail unknown_effect(name))
 }
 
 // A fit is worked out from the team's report on those nights, and from nothing else.
@@ -114,7 +136,7 @@ pub fn fit(state: State, viewer: Viewer, id: Str, nights: [Night], terms: [Term]
     result.is_true_to(own, terms)
   }
 
-  found = report(state, viewer, id, nights)
+  found = report(state, viewer, id, nights, [])
   fit_to(found.nights, found.measurements, terms)
 }
 
@@ -129,14 +151,21 @@ fn show_fit(caller: SignedIn<Text>, request: Request, id: Str, wanted: WantedFit
 // An error's own message is logged, so the caller's text travels beside it.
 fn unknown_term(name: Str) -> error.Error {
   refusal = error.bad_request(code: "unknown_term")
-  error.with_sentence(refusal, `"{term}" isn't warm_up, or an effect as the report spells it.`, [
-    ("term", name),
+  error.with_sentence(refusal, `"{name}" isn't warm_up, or an effect as the report spells it.`, [
+    ("name", name),
   ])
 }
 
-fn echo_unknown_term(_: Request, failure: error.Error) -> http.Response {
+fn unknown_effect(name: Str) -> error.Error {
+  refusal = error.bad_request(code: "unknown_effect")
+  error.with_sentence(refusal, `"{name}" isn't an effect as the report spells it.`, [
+    ("name", name),
+  ])
+}
+
+fn echo_unknown_name(_: Request, failure: error.Error) -> http.Response {
   (sentence, [(_, name)]) = (failure.sentence() else fail failure) else fail failure
-  message = sentence.replace(`{term}`, name)
+  message = sentence.replace(`{name}`, name)
   http.json(400, json.object().put("error", failure.client_code()).put("message", message).finish())
 }
 

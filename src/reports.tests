@@ -1,6 +1,7 @@
 import server/scenarios { Reply, TestClient, anonymous }
 import server/two_worlds
-import ./designs { foldover, one_at_a_time, screening }
+import ./designs { foldover, mixed, one_at_a_time, screening }
+import ./effects { all_effects }
 import ./fits { all_terms }
 import ./scenes { new_team, sign_up, start_contest, submit, with_server }
 
@@ -70,6 +71,112 @@ test "a report is its nights' measurements, end to end in the order that they ra
       expect found.measurements == nights.flat_map(night => by_night[night - 1].measurements)
       expect found.analysis == analyze(found.measurements)
     }
+  })
+}
+
+// Returns a team and its contest of three nights, in which these plans have run.
+fn team_after(host: TestClient, plans: [Str]) -> (TestClient, Text) {
+  contest = start_contest(host, nights: 3)
+  red = new_team(contest, "red")
+  for at, plan in plans {
+    expect submit(red, contest, at + 1, plan).status() == 200
+    expect host.post("{contest}/nights/{at + 1}/run", "").status() == 204
+  }
+
+  (red, contest)
+}
+
+test "both reports are trimmed to the picked effects, and keep their measurements" with scenarios {
+  with_server(() => {
+    (red, contest) = team_after(sign_up("host"), [mixed])
+    cases: List<(Text, List<Int>)> = [
+      ("effect=feed_rate&effect=wheel_speed", [0, 2]),
+      ("effect=spark_out&effect=spark_out", [6]),
+      ("effect=wheel_speed*work_speed", [7]),
+    ]
+    for path in ["{contest}/report", "{contest}/nights/1/report"] {
+      full = report_at(red, path)
+      for (query, places) in cases {
+        found = report_at(red, "{path}?{query}")
+        expect found.nights == [1] and found.measurements == full.measurements
+        expect found.analysis.estimates == places.map(at => full.analysis.estimates[at])
+        expect found.analysis == analyze(full.measurements, places.map(at => all_effects[at]))
+      }
+
+      every_effect = all_effects.reversed().map(effect => "effect={effect}").join("&")
+      expect red.get("{path}?{every_effect}").body == red.get(path).body
+    }
+  })
+}
+
+test "effects and nights can be picked together" with scenarios {
+  with_server(() => {
+    host = sign_up("host")
+    (red, contest) = team_after(host, [mixed])
+    picks = "effect=feed_rate&effect=wheel_speed"
+    first_morning = red.get("{contest}/report?{picks}")
+    _ = submit(red, contest, 2, screening)
+    _ = host.post("{contest}/nights/2/run", "")
+    expect red.get("{contest}/report?night=1&{picks}").body == first_morning.body
+
+    // One night's report takes its night from the path alone.
+    expect red.get("{contest}/nights/1/report?night=2&night=x&{picks}").body == first_morning.body
+
+    both = report_at(red, "{contest}/report?effect=depth_of_cut&effect=feed_rate")
+    (feed, depth) = (Effect.main(:feed_rate), Effect.main(:depth_of_cut))
+    expect both.nights == [1, 2] and both.measurements.size == 16
+    expect both.analysis.estimates.map(found => found.effect) == [feed, depth]
+    expect both.analysis.estimates.map(found => found.high_ran_later_by) == [0.5, -1.5]
+    expect both.analysis.warnings.map(warning => warning.kind) == [:partly_tangled, :warm_up]
+    expect both.analysis.warnings.map(warning => warning.effects) == [[feed, depth], [depth]]
+  })
+}
+
+test "a trimmed report still tells of every inseparable group" with scenarios {
+  with_server(() => {
+    (red, contest) = team_after(sign_up("host"), [screening])
+    for path in ["{contest}/report", "{contest}/nights/1/report"] {
+      expect group_sizes(red.get("{path}?effect=wheel_speed")) == [4; 7]
+    }
+  })
+}
+
+test "an unknown effect is named, before any 403 or 404" with scenarios {
+  with_server(() => {
+    host = sign_up("host")
+    (red, contest) = team_after(host, [mixed])
+    stranger = sign_up("stranger")
+    cases = [
+      (red, "report?", 200),
+      (red, "nights/1/report?", 200),
+      (red, "report?night=2&", 404),
+      (red, "nights/2/report?", 404),
+      (red, "nights/32/report?", 404),
+      (red, "nights/first/report?", 404),
+      (host, "report?", 403),
+      (host, "nights/1/report?", 403),
+      (stranger, "report?", 404),
+      (stranger, "nights/1/report?", 404),
+    ]
+    for (caller, page, status) in cases {
+      expect caller.get("{contest}/{page}effect=feed_rate").status() == status
+      for name in ["feed", "feed_rate*wheel_speed", "warm_up", "", "Feed_rate", `a"b\{name}`] {
+        for good in ["", "effect=feed_rate&"] {
+          refusal = caller.get("{contest}/{page}{good}effect={name.percent_encode()}")
+          expect refusal.status() == 400 and refusal.text_at("error") == "unknown_effect"
+          expect refusal.text_at("message").starts_with("\"{name}\" isn't")
+        }
+      }
+    }
+
+    for page in ["report", "nights/1/report"] {
+      for name in ["feed_rate", "feed"] {
+        expect anonymous().get("{contest}/{page}?effect={name}").status() == 401
+      }
+    }
+
+    expect red.get("{contest}/report?night=first&effect=feed_rate").text_at("field") == "night"
+    expect red.get("{contest}/fit?effect=feed").body == red.get("{contest}/fit").body
   })
 }
 
@@ -148,7 +255,7 @@ test "a fit names an unknown term, and refuses whatever the report does" with sc
     host = sign_up("host")
     contest = start_contest(host, nights: 2)
     (red, stranger) = (new_team(contest, "red"), sign_up("stranger"))
-    for name in ["feed", "feed_rate*wheel_speed", "Warm_up", "", `a"b\{term}`] {
+    for name in ["feed", "feed_rate*wheel_speed", "Warm_up", "", `a"b\{term}`, `{name}`] {
       refusal = red.get("{contest}/fit?term=warm_up&term={name.percent_encode()}")
       expect refusal.status() == 400 and refusal.text_at("error") == "unknown_term"
       expect refusal.text_at("message").starts_with("\"{name}\" isn't")

@@ -5,6 +5,7 @@ import server/private_rows { Private }
 import ./access { Viewer }
 import ./contest { Night }
 import ./contests { ContestList, ContestView }
+import ./effects { Effect }
 import ./fits { Fit, Term }
 import ./grinder { Grinder }
 import ./plans { Choice, PlanBody }
@@ -19,14 +20,14 @@ pub type Get =
   | contest(id: Text)
   | plan(id: Text, night: Night)
   | choice(id: Text)
-  | report(id: Text, nights: List<Night>)
+  | report(id: Text, nights: List<Night>, picked: List<Effect>)
   | fit(id: Text, nights: List<Night>, terms: List<Term>)
   | results(id: Text)
 
 fn Get.is_about(self, contest_id: Str) -> Bool {
   match self {
     :contests => false
-    :contest(id) | :plan(id, _) | :choice(id) | :report(id, _) | :fit(id, _, _) | :results(id) =>
+    :contest(id) | :plan(id, _) | :choice(id) | :report(id, _, _) | :fit(id, _, _) | :results(id) =>
       id == contest_id
   }
 }
@@ -48,7 +49,7 @@ fn reply_to(state: State, viewer: Viewer, get: Get) -> Reply {
       :contest(id) => :contest(contests.overview(state, viewer, id))
       :plan(id, night) => :plan(plans.saved_plan(state, viewer, id, night))
       :choice(id) => :choice(plans.saved_choice(state, viewer, id))
-      :report(id, nights) => :report(reports.report(state, viewer, id, nights))
+      :report(id, nights, picked) => :report(reports.report(state, viewer, id, nights, picked))
       :fit(id, nights, terms) => :fit(reports.fit(state, viewer, id, nights, terms))
       :results(id) => :results(reports.results(state, viewer, id))
     }
