@@ -12,13 +12,39 @@ pub data Analysis is Json { estimates: List<Estimate>, warnings: List<Warning> }
 // Estimates the effects in `picked`, or if that's empty, all of them.
 pub fn analyze(measurements: [Measurement], picked: [Effect] = []) -> Analysis uses nothing {
   claim result.is_true_to(measurements, picked)
+  claim result.has_just(picked)
+  claim result.ignores_picks(measurements)
 
-  effects = all_effects.filter(effect => picked.is_empty() or picked.has(effect))
+  effects = wanted_effects(picked)
   estimates = effects.map(effect => estimate(effect, measurements))
+  prove every at, effect in effects { estimates[at].effect == effect }
+  prove every effect in effects {
+    any found in estimates { found.effect == effect }
+  }
+
+  prove every effect in all_effects {
+    if picked.size == 0 or picked.has(effect) { effects.has(effect) }
+  }
 
   // A team is told of every inseparable pair, whatever it picks. That's rule 1 in NOTES.md.
   warnings = inseparable_groups(measurements.map(trial => trial.setup)) + cautions(estimates)
   Analysis { estimates, warnings }
+}
+
+// An effect that's named twice still counts once.
+fn wanted_effects(picked: [Effect]) -> List<Effect> {
+  claim result == all_effects.filter(effect => picked.size == 0 or picked.has(effect))
+  claim result.all_distinct(effect => effect)
+
+  proof filter_stays_distinct(all_effects, effect => picked.is_empty() or picked.has(effect))
+  all_effects.filter(effect => picked.is_empty() or picked.has(effect))
+}
+
+proof fn filter_stays_distinct(effects: [Effect], keeps: fn(Effect) -> Bool) {
+  require effects.all_distinct(effect => effect)
+  claim effects.filter(keeps).all_distinct(effect => effect)
+
+  if effects.size > 0 { filter_stays_distinct(effects[..effects.size - 1], keeps) }
 }
 
 // Each picked effect is estimated from these measurements, the warnings agree with the estimates,
@@ -41,6 +67,19 @@ pub spec fn Analysis.is_true_to(self, measurements: [Measurement], picked: [Effe
     and (every warning in @warnings {
       if warning.kind is :inseparable { has_true_signs(warning, setups) }
     })
+}
+
+// There's one estimate for each effect that was picked, and none for any other.
+pub spec fn Analysis.has_just(self, picked: [Effect]) -> Bool {
+  @estimates.all_distinct(found => found.effect) and every effect: Effect {
+    (any found in @estimates { found.effect == effect })
+      == (all_effects.has(effect) and (picked.size == 0 or picked.has(effect)))
+  }
+}
+
+// Each estimate follows from its effect and the measurements, and so not from what was picked.
+pub spec fn Analysis.ignores_picks(self, measurements: [Measurement]) -> Bool {
+  every found in @estimates { found == estimate(found.effect, measurements) }
 }
 
 spec fn calls_inseparable(warnings: [Warning], a: Effect, b: Effect) -> Bool {

@@ -7,7 +7,7 @@ import server/verbs { Verbs }
 import ./access { Viewer }
 import ./analysis { Analysis, analyze }
 import ./contest { Contest, Night }
-import ./effects { Effect }
+import ./effects { Effect, all_effects }
 import ./fits { Fit, Term, fit_to }
 import ./production { Results }
 import ./state { State, database }
@@ -45,6 +45,8 @@ pub fn report(state: State, viewer: Viewer, id: Str, asked: [Night], picked: [Ef
   }
 
   claim if succeeds { result.analysis.is_true_to(result.measurements, picked) }
+  claim if succeeds { result.analysis.has_just(picked) }
+  claim if succeeds { result.analysis.ignores_picks(result.measurements) }
 
   entered = viewer.entered_contest(state, id)
   if asked.any(night => night > entered.nights_run) {
@@ -68,8 +70,43 @@ pub fn report(state: State, viewer: Viewer, id: Str, asked: [Night], picked: [Ef
   report_on(runs, picked)
 }
 
+// Each estimate that a team is shown is one of the full report's, on the same nights and trials.
+pub fn picking_changes_no_estimate(
+  state: State,
+  viewer: Viewer,
+  id: Str,
+  nights: [Night],
+  picked: [Effect],
+) -> ProofOnly<Bool> {
+  claim if succeeds { result }
+
+  full = report(state, viewer, id, nights, [])
+  trimmed = report(state, viewer, id, nights, picked)
+  prove trimmed.nights == full.nights
+  prove trimmed.measurements == full.measurements
+  prove identical(trimmed.measurements, full.measurements)
+  prove every found in trimmed.analysis.estimates { all_effects.has(found.effect) }
+  prove every found in trimmed.analysis.estimates {
+    any other in full.analysis.estimates { other.effect == found.effect }
+  }
+
+  prove every found in trimmed.analysis.estimates {
+    every other in full.analysis.estimates {
+      if other.effect == found.effect { other == found }
+    }
+  }
+
+  proof_only(
+    trimmed.nights == full.nights
+      and trimmed.measurements == full.measurements
+      and every found in trimmed.analysis.estimates { full.analysis.estimates.has(found) }
+  )
+}
+
 fn report_on(runs: [(Night, List<Measurement>)], picked: [Effect]) -> Report {
   claim result.analysis.is_true_to(result.measurements, picked)
+  claim result.analysis.has_just(picked)
+  claim result.analysis.ignores_picks(result.measurements)
 
   nights = runs.filter(((_, trials)) => not trials.is_empty()).map(((night, _)) => night)
   measurements = runs.flat_map(((_, trials)) => trials)
