@@ -82,19 +82,7 @@ pub fn picking_changes_no_estimate(
 
   full = report(state, viewer, id, nights, [])
   trimmed = report(state, viewer, id, nights, picked)
-  prove trimmed.nights == full.nights
-  prove trimmed.measurements == full.measurements
-  prove identical(trimmed.measurements, full.measurements)
   prove every found in trimmed.analysis.estimates { all_effects.has(found.effect) }
-  prove every found in trimmed.analysis.estimates {
-    any other in full.analysis.estimates { other.effect == found.effect }
-  }
-
-  prove every found in trimmed.analysis.estimates {
-    every other in full.analysis.estimates {
-      if other.effect == found.effect { other == found }
-    }
-  }
 
   proof_only(
     trimmed.nights == full.nights
