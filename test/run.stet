@@ -11,7 +11,9 @@ data Login is Json { name: Text, password: Text }
 data Joined is Json { token: Text }
 data Contest is Json { id: Text }
 data Trial { setup: Text }
-data Report is Json { measurements: List<Trial> }
+data Estimate { effect: Text, change_nm: F64 }
+data Analysis { estimates: List<Estimate> }
+data Report is Json { measurements: List<Trial>, analysis: Analysis }
 data Fit is Json { trials: Int, trials_short: Int, scatter_nm: F64 }
 data Standing { team: Text, setup: Text, rejects: Int }
 data Results is Json { standings: List<Standing>, best_rejects: Int }
@@ -87,6 +89,15 @@ fn main() {
     report = team.get_json<Report>("/contests/{id}/report")
     if report.measurements.map(trial => trial.setup) != trials_of(number) {
       panic("a team's trials aren't the ones that it submitted")
+    }
+
+    // The teams pick from 1 to 28 effects, and name them backward.
+    picked = report.analysis.estimates.last_items(number % 28 + 1)
+    var url: Url = "/contests/{id}/report"
+    for found in picked.reversed() { url = url.add_query_param("effect", found.effect) }
+    trimmed = team.get_json<Report>(url)
+    if trimmed.analysis.estimates != picked or trimmed.measurements != report.measurements {
+      panic("a trimmed report isn't part of the full one")
     }
 
     asked_at = Clock.monotonic()
