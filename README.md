@@ -45,8 +45,8 @@ The rest are under `/contests/ID`:
 | `GET` | host, teams | Shows the settings, the teams and the next night |
 | `POST /teams` | any account | Enters you as a team, under `name` |
 | `PUT`, `GET /nights/N/plan` | a team | Its 1 to 8 `trials`, in order. It can replace them until that night runs |
-| `GET /nights/N/report` | a team | That night's report |
-| `GET /report` | a team | One report on all its nights, or on some, as in `?night=1&night=2` |
+| `GET /nights/N/report` | a team | That night's report. `effect=` trims it |
+| `GET /report` | a team | One report on all its nights, or on some, as in `?night=1&night=2`. `effect=` trims it too |
 | `GET /fit` | a team | Fits the effects together, and predicts every setup. It takes `night=` as the report does, and `term=` |
 | `PUT`, `GET /choice` | a team | Its `setup` for the production day |
 | `POST /nights/N/run` | host | Runs the next night for every team |
@@ -63,7 +63,7 @@ If a contest has a `first_shift`, such as `"2030-03-01T22:00:00Z"`, the clock ru
 
 `measurements` has each trial's `slot` in its night, its `setup` and its `roughness_nm`. Lower is better. A measurement scatters by about 8 nm, so after eight balanced trials an effect under 12 nm may be noise.
 
-`analysis.estimates` has the seven settings and their 21 pairs. A pair counts as high when its two settings agree.
+`analysis.estimates` has the seven settings and their 21 pairs, unless you pick fewer. A pair counts as high when its two settings agree.
 - `change_nm` is the mean roughness at high minus the mean at low, or null if only one was tried.
 - `high_ran_later_by` is the same difference for the slots. The estimate takes in that many trials' worth of warm-up.
 - `partly_tangled_with` lists the effects of which a third or more leaks into this estimate, apart from the inseparable ones.
@@ -76,6 +76,19 @@ If a contest has a `first_shift`, such as `"2030-03-01T22:00:00Z"`, the clock ru
 | `never_varied` | These weren't tried both ways |
 | `partly_tangled` | The highs and lows of these partly follow those of other effects, which leak into them. That can happen in a balanced plan too |
 | `warm_up` | The highs of these ran a slot or more before or after their lows, going by the `high_ran_later_by` that's shown. That's rounded to a tenth, so a gap of 0.95 counts |
+
+## Trim a report
+
+To see just some effects, name each with `effect=`, spelled as the report spells it:
+
+```sh
+call "$contest/nights/1/report?effect=feed_rate&effect=wheel_speed*feed_rate"
+call "$contest/report?night=1&effect=spark_out"
+```
+
+You get one estimate for each, in the usual order and just as in the full report, with the same `nights` and `measurements`. Picking a pair doesn't pick its settings, or the other way round. Any other name, even `warm_up`, gets 400 with the code `unknown_effect`.
+
+The warnings name only the picked effects, and one with none left is dropped. **The exception is `inseparable`:** those warnings all stay whole, whatever you pick, since leaving an effect out doesn't untangle it.
 
 ## From a fit to a choice
 
@@ -110,8 +123,9 @@ On the production day the machine warms by one trial's worth every 25 rings, unt
 ## What's proved
 **Reports**
 - A team gets a report on any nights that have run. It has all of that team's saved measurements for those nights, in order and each once, and no others.
-- Two of its effects are called inseparable exactly when their patterns are identical or opposite across its trials. Each warning's equation, with its minus signs, holds in every trial. Writing that equation as text is only tested, and so is the list of 28 effects.
-- `change_nm` and `high_ran_later_by` are the differences of the two means, to the nearest tenth. `partly_tangled_with` has just the effects that leak in by a third or more and aren't inseparable. The other three warnings name just the effects whose estimates show a reason for them. That their words give the true reason is only tested.
+- It has one estimate for each picked effect, in the usual order, and none for any other. With no picks, that's every effect. Picking changes no estimate that's shown, and nor does it change `nights` or `measurements`. Reading the effects' names is only tested, and so is that the warnings keep their order and their words, and that an empty one is dropped.
+- Any two effects, picked or not, are called inseparable exactly when their patterns are identical or opposite across the team's trials. Each warning's equation, with its minus signs, holds in every trial. Writing that equation as text is only tested, and so is the list of 28 effects.
+- `change_nm` and `high_ran_later_by` are the differences of the two means, to the nearest tenth. `partly_tangled_with` has just the effects that leak in by a third or more and aren't inseparable. The other three warnings name just the picked effects whose estimates show a reason for them. That their words give the true reason is only tested.
 
 **Fits**
 - A team gets a fit on any nights that have run, made from all of its own saved measurements for those nights, and no others.
@@ -133,7 +147,7 @@ On the production day the machine warms by one trial's worth every 25 rings, unt
 - The compiler checks that outside src/state.stet, only the night shift and the production day fetch a grinder, and that a team's rows are opened only for that team, for those two or by the store's rules. Neither shift returns anything to its caller. The night shift changes only the teams' measurements and the count of nights, and the production day only its contest and that contest's results.
 - That the replies to POST and PUT give nothing away is only tested. Nothing checks how long a reply takes.
 
-The proofs trust the store and sign-in, and cover calls that don't panic. They start after a request is read and stop before its reply is written as JSON. So it's only tested that a route saves the plan or choice that was sent, passes on the right caller, nights and terms, and accepts a valid write.
+The proofs trust the store and sign-in, and cover calls that don't panic. They start after a request is read and stop before its reply is written as JSON. So it's only tested that a route saves the plan or choice that was sent, passes on the right caller, nights, effects and terms, and accepts a valid write.
 
 These are checked at run time: the sizes of inputs, and the quotas.
 
