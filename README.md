@@ -122,33 +122,57 @@ On the production day the machine warms by one trial's worth every 25 rings, unt
 
 ## What's proved
 **Reports**
-- A team gets a report on any nights that have run. It has all of that team's saved measurements for those nights, in order and each once, and no others.
-- It has one estimate for each picked effect, in the usual order, and none for any other. With no picks, that's every effect. Picking changes no estimate that's shown, and nor does it change `nights` or `measurements`. Reading the effects' names is only tested, and so is that the warnings keep their order and their words, and that an empty one is dropped.
-- Any two effects, picked or not, are called inseparable exactly when their patterns are identical or opposite across the team's trials. Each warning's equation, with its minus signs, holds in every trial. Writing that equation as text is only tested, and so is the list of 28 effects.
-- `change_nm` and `high_ran_later_by` are the differences of the two means, to the nearest tenth. `partly_tangled_with` has just the effects that leak in by a third or more and aren't inseparable. The other three warnings name just the picked effects whose estimates show a reason for them. That their words give the true reason is only tested.
+- A team gets a report on any nights that have run. It has all of that team's measurements for those nights, in order and each once, and no others.
+- It has one estimate for each picked effect, in the usual order, and no other. With no picks, that's every effect.
+- Picking effects changes no estimate that's shown, and doesn't change `nights` or `measurements`.
+- Two effects, picked or not, are called inseparable exactly when their patterns are identical or opposite across the team's trials. The warning's equation, with its minus signs, holds in every trial.
+- `change_nm`, `high_ran_later_by` and `partly_tangled_with` are as described under "Read a report". The figures are right to the nearest tenth.
+- The other three warnings name just the picked effects whose estimates call for them.
+
+Only tested: the warnings' order and words, including how an equation is written, and that an empty warning is dropped.
 
 **Fits**
-- A team gets a fit on any nights that have run, made from all of its own saved measurements for those nights, and no others.
-- A picked term or a setup has a figure exactly when all the sets of values with the smallest sum of squared residuals agree on it, and it's their figure to the nearest tenth. This rests on a check of the solver's answers that's made on every call, and that gives 500 in place of a wrong figure. That the check always passes is only tested.
-- Each of the 128 setups is predicted once, with the right `times_tried`. The suggestion is null just when a prediction is. Otherwise it's the first, and none is shown as smoother. `inseparable_from` has just the other effects whose patterns are identical or opposite.
-- These are only tested, mostly against a slow model that works another way: the standard errors, `scatter_nm`, `trials_short`, `spare_trials`, the order of ties and of the later predictions, `nights`, the list of 29 terms and reading their names. So is that a fit of 31 full nights takes under a second.
+- A team gets a fit on any nights that have run. It's made from all of that team's measurements for those nights, and no others.
+- A picked term or a setup has a figure exactly when the trials settle it. That figure is the least-squares one, to the nearest tenth. This rests on a check of the solver's answers on every call, which gives 500 in place of a wrong figure.
+- Each of the 128 setups is listed once, with the right `times_tried`.
+- The suggestion is null exactly when some prediction is. Otherwise it's the first prediction's setup, and none is shown as smoother.
+- A term's `inseparable_from` has just the other effects whose patterns are identical or opposite to its own.
 
-**Saved data,** for every route and for the clock
-- A contest keeps its host, its number of nights and its grinder. A team enters itself before the end, and is never removed or renamed.
-- Only a team changes its plan or its choice, and only until it has run. Measurements and results never change.
-- Nights pass one by one. Each runs every plan that's saved for it, and no trials are saved at any other time.
-- Only its host runs a contest that has no clock. In one that has, no shift runs before it's due, each is due 24 hours after the one before, and nobody moves or stops the clock. That the clock starts at `first_shift`, and that a shift does run once it's due, are only tested.
-- A team's trials are just its saved plan, in its order, and at most eight. Each measurement is within 24 nm of what the contest's grinder gives at that place in the night.
-- A contest gets its results just when it ends. They list each team once, with its own saved choice, or as unscored. That rests on teams having different names, which the store checks at run time.
-- The results reveal that contest's grinder. Every score is its setup's rejects on one and the same day of 2,000 rings on that grinder, and a team's place follows from how many had fewer. A setup that's smoother on average never has more rejects, or a worse place. The day starts cold and warms as described above, no setup is smoother than `best_setup`, and the limit follows from that one. What counts as a reject and the usual scatter of the rings are only tested.
+Only tested: that the solver's check always passes, the standard errors, `scatter_nm`, `trials_short`, `spare_trials`, `nights`, the order of ties and of the later predictions, and that a fit of 31 full nights takes under a second.
+
+**What's saved,** by any route or by the clock
+- A contest keeps its host, its number of nights and its grinder.
+- A team enters itself before the end, and is never removed or renamed.
+- Only a team changes its plan or its choice, and only until that has run. Measurements and results never change.
+- Nights pass one by one. Each runs every plan that's saved for it, and no trials run at any other time.
+- A team's trials are just its saved plan, in its order, and at most eight a night.
+- Each measurement is within 24 nm of what the contest's grinder gives at that slot.
+- Only its host runs a contest that has no clock.
+- With a clock, no shift runs before it's due, each is due 24 hours after the one before, and nobody moves or stops the clock.
+
+Only tested: that the clock starts at `first_shift`, that a shift does run once it's due, how a grinder is invented, and the usual size of the noise.
+
+**The saved results**
+- A contest gets its results just when it ends, and they reveal its grinder.
+- They list each team once, with its own saved choice, or as unscored. That rests on teams having different names, which the store checks at run time.
+- Every score is its setup's rejects on one and the same day of 2,000 rings on that grinder. A team's place follows from how many had fewer.
+- A setup that's smoother on average never has more rejects, or a worse place.
+- No setup is smoother than `best_setup`. The day's warm-up and its limit are as described under "Read the results".
+
+Only tested: what counts as a reject, and the usual scatter of the rings.
 
 **Secrets**
-- No GET's reply or refusal depends on the saved grinder, or on another team's plans, measurements or choice. The results, which are saved apart from those, show the grinder and the choices once the contest is over. This covers the GETs in src/secrecy.stet, and a test fails if the server gains another.
-- The compiler checks that outside src/state.stet, only the night shift and the production day fetch a grinder, and that a team's rows are opened only for that team, for those two or by the store's rules. Neither shift returns anything to its caller. The night shift changes only the teams' measurements and the count of nights, and the production day only its contest and that contest's results.
-- That the replies to POST and PUT give nothing away is only tested. Nothing checks how long a reply takes.
+- What a GET looks up for you depends on the grinder only through your own measurements, and on no other team's plans, measurements or choice. The same goes for being refused. The exception is the results, which show the grinder and the choices once the contest is over.
+- Apart from the store's own code in src/state.stet, only the night shift and the production day can read a grinder, or open a team's plans, measurements or choice for anyone but that team.
+- Neither shift returns anything to its caller. The night shift changes only measurements and the count of nights. The production day changes only its contest and that contest's results.
 
-The proofs trust the store and sign-in, and cover calls that don't panic. They start after a request is read and stop before its reply is written as JSON. So it's only tested that a route saves the plan or choice that was sent, passes on the right caller, nights, effects and terms, and accepts a valid write.
+Only tested: that src/secrecy.stet covers every GET of saved data, and that the replies to POST and PUT give nothing away. Nothing checks whether the time that a reply takes gives anything away.
 
-These are checked at run time: the sizes of inputs, and the quotas.
+**Where all of these proofs stop**
 
-These are only tested too: how a grinder is invented, the usual size of the noise, who may see a contest, refusing a name that's invisible or reads like a rival's, and surviving crashes and races.
+They trust the store and sign-in, and cover calls that don't panic. The sizes of inputs and the quotas are checked at run time. These are only tested:
+- **Requests.** That a route reads the right caller, nights, effects and terms, accepts a valid write, and saves the plan or choice that was sent.
+- **Replies.** That a route sends just what it looked up, and writes it correctly as JSON. Reports and fits are proved to match what's saved, but **it's only tested that you're shown the results, plan, choice and contest as they were saved.**
+- **Names.** The lists of 28 effects and 29 terms, and which names a team or a contest may have. Some invisible names get through (see REVIEWS.md).
+- **Who may see a contest,** and its results.
+- **Surviving crashes and races.**
