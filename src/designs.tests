@@ -18,6 +18,9 @@ pub const twelve_trials = "++-+++- -++-+++ +-++-++ -+-++-+ --+-++- ---+-++ "
 // Eight trials in which effects leak into one another, though no two are inseparable.
 pub const mixed = "++++--+ --++++- +-+--+- ---+++- +--+-++ -++-+-- -----+- +-----+"
 
+// After the screening plan and its foldover, these leave no two effects inseparable.
+pub const follow_up = "-+---+- --+---- +-----+ --++++- ++++++- +++--++ ++++--- ++----+"
+
 pub const one_at_a_time = "------- +------ -+----- --+---- ---+--- ----+-- -----+- ------+"
 
 // Runs the plan, eight trials to a night, on a machine whose roughness is given by setup and slot.

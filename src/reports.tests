@@ -1,6 +1,7 @@
 import server/scenarios { Reply, TestClient, anonymous }
 import server/two_worlds
-import ./designs { foldover, mixed, one_at_a_time, screening }
+import ./analysis { Warning }
+import ./designs { foldover, follow_up, mixed, one_at_a_time, screening }
 import ./effects { all_effects }
 import ./fits { all_terms }
 import ./scenes { new_team, sign_up, start_contest, submit, with_server }
@@ -74,9 +75,9 @@ test "a report is its nights' measurements, end to end in the order that they ra
   })
 }
 
-// Returns a team and its contest of three nights, in which these plans have run.
+// Returns a team and its contest of six nights, in which these plans have run.
 fn team_after(host: TestClient, plans: [Str]) -> (TestClient, Text) {
-  contest = start_contest(host, nights: 3)
+  contest = start_contest(host, nights: 6)
   red = new_team(contest, "red")
   for at, plan in plans {
     expect submit(red, contest, at + 1, plan).status() == 200
@@ -234,6 +235,61 @@ test "before any night, a fit has all of its fields, and each figure is null" wi
       `{"setup":"-------","roughness_nm":null,"standard_error_nm":null,"times_tried":0}],`
         + `"suggested_setup":null}`
     )
+  })
+}
+
+const seven_settings = "term=wheel_speed&term=work_speed&term=feed_rate&term=depth_of_cut"
+  + "&term=coolant_flow&term=dress_lead&term=spark_out"
+
+data Warned is Json { warnings: List<Warning> }
+
+fn warnings_in(fitted: Reply) -> List<Warning> { json.decode<Warned>(fitted.body).warnings }
+
+// Each warning's kind, and how many effects it names.
+fn outline(fitted: Reply) -> Text {
+  warnings_in(fitted).map(warning => "{warning.kind.name} {warning.effects.size}").join(", ")
+}
+
+test "a fit of one repeated plan warns that its settings are still tangled" with scenarios {
+  with_server(() => {
+    (red, contest) = team_after(sign_up("host"), [screening; 6])
+    tangles = "inseparable 4, ".repeat(7)
+    fitted = red.get("{contest}/fit?{seven_settings}")
+    expect fitted.int_at("spare_trials") == 40 and fitted.json_at("suggested_setup") != "null"
+    expect outline(fitted) == "{tangles}no_warm_up 0"
+    expect warnings_in(fitted)[..7] == report_at(red, "{contest}/report").analysis.warnings[..7]
+
+    first_night = red.get("{contest}/fit?{seven_settings}&night=1")
+    expect first_night.int_at("spare_trials") == 0
+    expect outline(first_night) == "{tangles}few_spare_trials 0, no_warm_up 0"
+    expect first_night.text_at("warnings.7.message").contains("may be far off. Run more trials")
+    expect first_night.text_at("warnings.8.message").contains("aren't for the warm machine")
+  })
+}
+
+test "a fit's warnings go as its trials and terms allow" with scenarios {
+  with_server(() => {
+    (red, contest) = team_after(sign_up("host"), [screening, foldover, follow_up])
+    tangles = "inseparable 3, ".repeat(7)
+    cases: List<(Text, Int, Text)> = [
+      ("night=1&night=2&{seven_settings}", 8, "{tangles}no_warm_up 0"),
+      ("night=1&night=2&{seven_settings}&term=warm_up", 7, "{tangles}few_spare_trials 0"),
+      ("{seven_settings}&term=warm_up", 15, ""),
+      ("", 1, "few_spare_trials 0"),
+    ]
+    for (query, spare_trials, warnings) in cases {
+      fitted = red.get("{contest}/fit?{query}")
+      expect fitted.int_at("spare_trials") == spare_trials and outline(fitted) == warnings
+    }
+
+    expect red.get("{contest}/fit").json_at("suggested_setup") == "null"
+  })
+}
+
+test "before any night, a fit warns that nothing can be told apart" with scenarios {
+  with_server(() => {
+    (red, contest) = team_after(sign_up("host"), [])
+    expect outline(red.get("{contest}/fit")) == "inseparable 28, few_spare_trials 0"
   })
 }
 
