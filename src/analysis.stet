@@ -4,7 +4,15 @@ import ./effects { Effect, all_effects, are_inseparable, identical_or_opposite, 
 import ./estimates { Estimate, estimate }
 import ./trials { Measurement, Setup }
 
-pub type WarningKind = inseparable | never_varied | partly_tangled | warm_up
+// Reports and fits both give the first. The next three are a report's, and the last two a fit's.
+pub type WarningKind =
+  | inseparable
+  | never_varied
+  | partly_tangled
+  | warm_up
+  | few_spare_trials
+  | no_warm_up
+
 pub data Warning { kind: WarningKind, effects: List<Effect>, message: Text }
 
 pub data Analysis is Json { estimates: List<Estimate>, warnings: List<Warning> }

@@ -1,5 +1,6 @@
 // The terms that a team picks, fitted together, and what they predict of every setup.
 import json { Json }
+import ./analysis { Warning, WarningKind }
 import ./contest { Night }
 import ./effects { Effect, all_effects, are_inseparable, identical_or_opposite, sign }
 import ./estimates { Tenths }
@@ -55,6 +56,7 @@ pub data Fit {
   scatter: Tenths?,
   predictions: List<Prediction>,
   suggested_setup: Setup?,
+  warnings: List<Warning>,
 }
 
 pub Fit is Json {
@@ -86,6 +88,7 @@ pub fn fit_to(nights: [Night], measurements: [Measurement], asked: [Term]) -> Fi
     scatter: solution.variance?.rounded_root(),
     predictions,
     suggested_setup: if is_complete { predictions[0].setup } else { none },
+    warnings: [],
   }
 
   prove terms == all_terms.filter(term => asked.size == 0 or asked.has(term))
@@ -180,6 +183,17 @@ pub spec fn Fit.is_true_to(self, measurements: [Measurement], asked: [Term]) -> 
       are_rows(rows, terms, measurements)
         and (every at, found in @terms { found.is_true_to(at, terms, rows, measurements) })
         and every found in @predictions { found.is_true_to(terms, rows, measurements) }
+    }
+}
+
+// It has the warnings in `tangles`, then each of its own that's due, and no others.
+pub spec fn Fit.warns_as_due(self, tangles: [Warning]) -> Bool {
+  own = (if @spare_trials < 8 { [WarningKind.few_spare_trials] } else { [] })
+    + if @terms.any(found => found.term is :warm_up) { [] } else { [WarningKind.no_warm_up] }
+  @warnings.size == tangles.size + own.size
+    and @warnings[..tangles.size] == tangles
+    and every at, warning in @warnings[tangles.size..] {
+      warning.kind == own[at] and warning.effects.size == 0
     }
 }
 

@@ -165,6 +165,14 @@ fn compare_with_model(trials: [Measurement], asked: [Term]) -> Fit {
   }
 
   expect fit.suggested_setup == if given(fit).size == 128 { some(setup(signs[0])) } else { none }
+
+  tangles = report.warnings.filter(warning => warning.kind is :inseparable)
+  expect fit.warnings.first_items(tangles.size) == tangles
+  var own = List<WarningKind>()
+  if trials.size - model.rank <= 7 { own.push(:few_spare_trials) }
+  if not names.has("warm_up") { own.push(:no_warm_up) }
+  expect fit.warnings[tangles.size..].map(warning => warning.kind) == own
+  expect fit.warnings[tangles.size..].all(warning => warning.effects.is_empty())
   fit
 }
 

@@ -161,6 +161,11 @@ pub fn fit(state: State, viewer: Viewer, id: Str, nights: [Night], terms: [Term]
     result.is_true_to(own, terms)
   }
 
+  claim if succeeds {
+    reported = report(state, viewer, id, nights, []).analysis.warnings
+    result.warns_as_due(reported.filter(warning => warning.kind is :inseparable))
+  }
+
   found = report(state, viewer, id, nights, [])
   fit_to(found.nights, found.measurements, terms)
 }

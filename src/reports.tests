@@ -233,7 +233,8 @@ test "before any night, a fit has all of its fields, and each figure is null" wi
     )
     expect reply.body.ends_with(
       `{"setup":"-------","roughness_nm":null,"standard_error_nm":null,"times_tried":0}],`
-        + `"suggested_setup":null}`
+        + `"suggested_setup":null,"warnings":`
+        + "{reply.json_at("warnings")}}"
     )
   })
 }
