@@ -1,8 +1,5 @@
 # Notes
 
-## Open questions
-- **May a trimmed report leave out any `inseparable` warning?** The ticket on `effect=` says that a warning names only picked effects, but rule 1 and SPEC.md say that every inseparable pair is reported. Trimmed as the ticket says, a report on README.md's plan with `?effect=wheel_speed` would show that estimate with no word of the three pairs that it can't be told from. So rule 1 wins, and those warnings stay whole. If rule 1 need only cover the picked effects, the groups with no picked effect could be dropped.
-
 ## Rules that always hold
 1. We're told that two effects are inseparable exactly when their highs and lows were identical, or opposite, across our trials.
 2. Our estimates come from our own measurements alone, and nobody else sees our plans or measurements.
@@ -16,6 +13,7 @@
 10. A fit comes from our own measurements alone, and tells us nothing else about the grinder or another team.
 11. Picking effects never changes an estimate that we're shown.
 12. We get an estimate for every effect that we picked, once, and for no other.
+13. A fit carries each warning exactly when its rule in README.md says so.
 
 ## Other rules
 - A contest either runs by the clock, or its host runs each shift.
@@ -38,6 +36,7 @@
 - A contest has at most 100 teams. An account hosts at most 1,000 contests, and enters at most 1,000.
 - A term or a prediction is settled if every set of values that fits best agrees on it. That's exact, so one that's nearly tangled still gets its figure, however wild.
 - A fit's figure that's exactly halfway between two tenths goes to the even one, as in a report.
+- A fit whose terms include `warm_up` has no `no_warm_up` warning, even if the trials don't settle that term.
 - A term has to be spelled just as the report spells it, and an empty one is unknown. Like a malformed night, an unknown term gets its 400 before any 403 or 404.
 - A trimmed report has every `inseparable` warning of the full one, whole, whatever was picked (rule 1). Its other warnings name only picked effects.
 - A picked effect has to be spelled just as the report spells it, so `warm_up` and an empty name are unknown. The first unknown one is named in a 400, which comes before any 403 or 404.

@@ -99,7 +99,8 @@ There are 29 *terms*: the 28 effects, spelled as in the report, and `warm_up`. N
 1. **Get enough trials.** `call $contest/fit` shows `trials_short`. At least that many more are needed to settle every term, so all 29 take four nights or more. Until then, pick fewer.
 2. **Keep the terms that matter:** `warm_up`, and those whose `change_nm` is more than about twice its `standard_error_nm`.
 3. **Check the scatter.** A `scatter_nm` well above 8 nm suggests a missing term. With few `spare_trials` it's only a rough guide.
-4. **Choose.** `suggested_setup` never becomes your choice by itself, so send it before the production day. Once `trials_short` is 0, it isn't null:
+4. **Read the `warnings` before you choose.** Each is a reason why the suggestion may be a bad one, even when `trials_short` is 0. Having none is no guarantee.
+5. **Choose.** `suggested_setup` never becomes your choice by itself, so send it before the production day. Once `trials_short` is 0, it isn't null:
 
 ```sh
 setup=$(call "$contest/fit" | field suggested_setup)  # Add ?term=… for the terms that you kept.
@@ -113,8 +114,15 @@ call -X PUT $contest/choice --json "{\"setup\":\"$setup\"}"
 | `trials_short` | The picked terms, plus one for the baseline, minus the *rank*, which is how many independent things the trials determine |
 | `spare_trials` | `trials` minus the rank. With none, the scatter and every standard error are null |
 | `scatter_nm` | How far a measurement typically lies from the fit |
-| `predictions` | All 128 setups, each with its `setup`, its `roughness_nm` at slot 8 (the warm machine), the `standard_error_nm` of that mean, and its `times_tried`. The smoothest comes first and nulls last. Ties go by the first sign that differs, `+` first |
+| `predictions` | All 128 setups, each with its `setup`, its `roughness_nm` (at slot 8, the warm machine, if `warm_up` is among the terms), the `standard_error_nm` of that mean, and its `times_tried`. The smoothest comes first and nulls last. Ties go by the first sign that differs, `+` first |
 | `suggested_setup` | The first prediction's setup, or null if any prediction is null |
+| `warnings` | These are shaped like a report's, and come in the order below. The last two have no `effects` |
+
+| Kind | When a fit has it |
+|-|-|
+| `inseparable` | It has every one that the report on the same nights has, whole, whatever terms are picked. Repeating a plan doesn't untangle them, but other setups can |
+| `few_spare_trials` | `spare_trials` is under 8. The suggestion may be far off, so run more trials |
+| `no_warm_up` | `warm_up` isn't among the terms, so the predictions aren't for the warm machine |
 
 ## Read the results
 
@@ -137,8 +145,9 @@ Only tested: the warnings' order and words, including how an equation is written
 - Each of the 128 setups is listed once, with the right `times_tried`.
 - The suggestion is null exactly when some prediction is. Otherwise it's the first prediction's setup, and none is shown as smoother.
 - A term's `inseparable_from` has just the other effects whose patterns are identical or opposite to its own.
+- Its warnings are the report's `inseparable` ones, whole, then `few_spare_trials` just when the `spare_trials` that's shown is under 8, then `no_warm_up` just when that term isn't fitted.
 
-Only tested: that the solver's check always passes, the standard errors, `scatter_nm`, `trials_short`, `spare_trials`, `nights`, the order of ties and of the later predictions, and that a fit of 31 full nights takes under a second.
+Only tested: that the solver's check always passes, the words of the last two warnings, the standard errors, `scatter_nm`, `trials_short`, `spare_trials`, `nights`, the order of ties and of the later predictions, and that a fit of 31 full nights takes under a second.
 
 **What's saved,** by any route or by the clock
 - A contest keeps its host, its number of nights and its grinder.

@@ -22,6 +22,7 @@ pub fn analyze(measurements: [Measurement], picked: [Effect] = []) -> Analysis u
   claim result.is_true_to(measurements, picked)
   claim result.has_just(picked)
   claim result.ignores_picks(measurements)
+  claim result.has_whole_groups(measurements)
 
   effects = wanted_effects(picked)
   estimates = effects.map(effect => estimate(effect, measurements))
@@ -35,8 +36,11 @@ pub fn analyze(measurements: [Measurement], picked: [Effect] = []) -> Analysis u
   }
 
   // A team is told of every inseparable pair, whatever it picks. That's rule 1 in NOTES.md.
-  warnings = inseparable_groups(measurements.map(trial => trial.setup)) + cautions(estimates)
-  Analysis { estimates, warnings }
+  groups = inseparable_groups(measurements.map(trial => trial.setup))
+  others = cautions(estimates)
+  prove groups.filter(warning => warning.kind is :inseparable) == groups
+  prove others.filter(warning => warning.kind is :inseparable).size == 0
+  Analysis { estimates, warnings: groups + others }
 }
 
 // An effect that's named twice still counts once.
@@ -90,6 +94,12 @@ pub spec fn Analysis.ignores_picks(self, measurements: [Measurement]) -> Bool {
   every found in @estimates { found == estimate(found.effect, measurements) }
 }
 
+// Its `inseparable` warnings follow from the setups alone, so a fit can give the same ones.
+pub spec fn Analysis.has_whole_groups(self, measurements: [Measurement]) -> Bool {
+  @warnings.filter(warning => warning.kind is :inseparable)
+    == inseparable_groups(measurements.map(trial => trial.setup))
+}
+
 spec fn calls_inseparable(warnings: [Warning], a: Effect, b: Effect) -> Bool {
   any warning in warnings {
     warning.kind is :inseparable and warning.effects.has(a) and warning.effects.has(b)
@@ -111,7 +121,7 @@ spec fn is_true_chain(chain: [Term], group: [Effect], setups: [Setup]) -> Bool {
   }
 }
 
-fn inseparable_groups(setups: [Setup]) -> List<Warning> {
+pub fn inseparable_groups(setups: [Setup]) -> List<Warning> {
   claim every warning in result {
     warning.kind is :inseparable and has_true_signs(warning, setups)
   }

@@ -1,6 +1,6 @@
 // The terms that a team picks, fitted together, and what they predict of every setup.
 import json { Json }
-import ./analysis { Warning, WarningKind }
+import ./analysis { Warning, WarningKind, inseparable_groups }
 import ./contest { Night }
 import ./effects { Effect, all_effects, are_inseparable, identical_or_opposite, sign }
 import ./estimates { Tenths }
@@ -8,6 +8,8 @@ import ./fractions { Fraction }
 import ./least_squares { Row, Solution, is_least_squares }
 import ./matrices { unit }
 import ./trials { Measurement, Setup, Slot, all_setups, trials_per_night }
+
+const min_spare_trials = 8
 
 pub type Term = effect(Effect) | warm_up
 
@@ -67,6 +69,7 @@ pub Fit is Json {
 // Fits the terms in `asked`, or if that's empty, all of them.
 pub fn fit_to(nights: [Night], measurements: [Measurement], asked: [Term]) -> Fit uses nothing {
   claim result.nights == nights and result.is_true_to(measurements, asked)
+  claim result.warns_as_due(inseparable_groups(measurements.map(trial => trial.setup)))
 
   terms = all_terms.filter(term => asked.is_empty() or asked.has(term))
   rows = measurements.map(trial => Row {
@@ -79,23 +82,48 @@ pub fn fit_to(nights: [Night], measurements: [Measurement], asked: [Term]) -> Fi
   fitted = List.filled_by(terms.size, at => fit_term(at, terms, solution, measurements))
   predictions = predict_all(terms, solution, measurements)
   is_complete = predictions.all(prediction => prediction.roughness is not none)
+  spare_trials = measurements.size - solution.rank
   fit = Fit {
     nights,
     trials: measurements.size,
     terms: fitted,
     trials_short: terms.size + 1 - solution.rank,
-    spare_trials: measurements.size - solution.rank,
+    spare_trials,
     scatter: solution.variance?.rounded_root(),
     predictions,
     suggested_setup: if is_complete { predictions[0].setup } else { none },
-    warnings: [],
+    warnings: inseparable_groups(measurements.map(trial => trial.setup))
+      + cautions(terms, spare_trials),
   }
 
   prove terms == all_terms.filter(term => asked.size == 0 or asked.has(term))
   prove fit.suggests_the_smoothest()
+  prove every at, term in terms { fit.terms[at].term == term }
+  prove fit.terms.any(found => found.term is :warm_up) == terms.has(:warm_up)
   prove every at, found in fit.terms { found.is_true_to(at, terms, solution.rows, measurements) }
   prove are_rows(solution.rows, terms, measurements)
   fit
+}
+
+fn cautions(terms: [Term], spare_trials: Int) -> List<Warning> {
+  var warnings = List<Warning>()
+  if spare_trials < min_spare_trials {
+    warnings.push(Warning {
+      kind: :few_spare_trials,
+      effects: [],
+      message: "With so few spare trials, the suggestion may be far off. Run more trials.",
+    })
+  }
+
+  if not terms.has(:warm_up) {
+    warnings.push(Warning {
+      kind: :no_warm_up,
+      effects: [],
+      message: "This fit leaves out warm_up, so its predictions aren't for the warm machine.",
+    })
+  }
+
+  warnings
 }
 
 // The unknowns are half of each picked effect, the warm-up if it's picked, and last the baseline.
@@ -109,7 +137,7 @@ fn inputs(terms: [Term], setup: Setup, slot: Slot) -> List<Int> {
 }
 
 fn fit_term(at: Int, terms: [Term], solution: Solution, measurements: [Measurement]) -> FittedTerm {
-  claim result.is_true_to(at, terms, solution.rows, measurements)
+  claim result.term == terms[at] and result.is_true_to(at, terms, solution.rows, measurements)
 
   term = terms[at]
   weights =

@@ -47,6 +47,7 @@ pub fn report(state: State, viewer: Viewer, id: Str, asked: [Night], picked: [Ef
   claim if succeeds { result.analysis.is_true_to(result.measurements, picked) }
   claim if succeeds { result.analysis.has_just(picked) }
   claim if succeeds { result.analysis.ignores_picks(result.measurements) }
+  claim if succeeds { result.analysis.has_whole_groups(result.measurements) }
 
   entered = viewer.entered_contest(state, id)
   if asked.any(night => night > entered.nights_run) {
@@ -95,6 +96,7 @@ fn report_on(runs: [(Night, List<Measurement>)], picked: [Effect]) -> Report {
   claim result.analysis.is_true_to(result.measurements, picked)
   claim result.analysis.has_just(picked)
   claim result.analysis.ignores_picks(result.measurements)
+  claim result.analysis.has_whole_groups(result.measurements)
 
   nights = runs.filter(((_, trials)) => not trials.is_empty()).map(((night, _)) => night)
   measurements = runs.flat_map(((_, trials)) => trials)
