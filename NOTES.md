@@ -14,6 +14,7 @@
 11. Picking effects never changes an estimate that we're shown.
 12. We get an estimate for every effect that we picked, once, and for no other.
 13. A fit carries each warning exactly when its rule in README.md says so.
+14. Once we've changed our password, neither the old one nor an earlier token gets anyone into our account.
 
 ## Other rules
 - A contest either runs by the clock, or its host runs each shift.
@@ -32,6 +33,8 @@
 - The results show each team's choice. Its plans and measurements stay private.
 - A contest's first shift by the clock has to be in the future. Later ones don't follow daylight saving.
 - A login lasts 30 days, so a team may have to log in again before its production day.
+- A new password may be the same as the old one. That ends every earlier token, but the password still logs in.
+- `POST /password` gives its 400 before any 403, and a missing password gets that 400 too. After ten wrong old passwords, an account gets one try every 30 seconds, and 429 in between.
 - Names have 1 to 80 characters, and at least one has to be visible. A contest's teams need different names, ignoring case, the amount of space between words and invisible characters.
 - A contest has at most 100 teams. An account hosts at most 1,000 contests, and enters at most 1,000.
 - A term or a prediction is settled if every set of values that fits best agrees on it. That's exact, so one that's nearly tangled still gets its figure, however wild.

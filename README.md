@@ -35,6 +35,7 @@ call $contest/results
 | Route | Who | What it does |
 |-|-|-|
 | `POST /join`, `POST /login` | anyone | Takes `name` and `password`, and returns a bearer `token`, which `POST /logout` ends |
+| `POST /password` | any account | Takes `old_password` and `new_password`, and returns a new `token`. All of the account's earlier tokens end |
 | `POST /contests` | any account | Takes `name`, and optionally `nights` (1 to 31, or else 30) and `first_shift`. Give the `id` that it returns to the teams |
 | `GET /contests` | any account | Lists those that you host or have entered |
 
@@ -58,6 +59,17 @@ If a contest has a `first_shift`, such as `"2030-03-01T22:00:00Z"`, the clock ru
 **If you host,** know these two things:
 - **Downtime costs teams their nights.** The clock doesn't pause. Every shift that was missed runs as soon as the server is back, one after another, and that may include the production day. Ask teams to save plans ahead, and a choice early.
 - **Entry is open.** Anyone who can reach the server may sign up, and anyone with a contest's id may enter it, even under a second account or a name that looks like a rival's. You can't remove an entry, and a contest is full at 100. So give the id only to your teams, check the list of teams, and keep the server where only your players can reach it.
+
+## Share an account
+
+A team is one account, whose password its people share. When someone leaves, change it soon, since until then they can too:
+
+```sh
+token=$(call $api/password --json '{"old_password":"a long password",
+  "new_password":"another long password"}' | field token)
+```
+
+Everyone else then logs in with the new one. A wrong old password gets 403, and a new one that joining would refuse (too short, too common, or the account's name) gets 400. Both have the code `bad_password`, and change nothing. **A forgotten password can't be recovered.**
 
 ## Read a report
 
@@ -183,5 +195,6 @@ They trust the store and sign-in, and cover calls that don't panic. The sizes of
 - **Requests.** That a route reads the right caller, nights, effects and terms, accepts a valid write, and saves the plan or choice that was sent.
 - **Replies.** That a route sends just what it looked up, and writes it correctly as JSON. Reports and fits are proved to match what's saved, but **it's only tested that you're shown the results, plan, choice and contest as they were saved.**
 - **Names.** The lists of 28 effects and 29 terms, and which names a team or a contest may have. Some invisible names get through (see REVIEWS.md).
+- **Accounts.** That a new password shuts out the old one and every earlier token.
 - **Who may see a contest,** and its results.
 - **Surviving crashes and races.**

@@ -1,4 +1,7 @@
-// Signing up, logging in and logging out. An account is a team, a host, or both.
+// Signing up, logging in and out, and changing a password. An account is a team, a host, or both.
+import error
+import unicode
+import server/account
 import server/http { Anyone, NoLimit, Request, Response, SignedIn }
 import server/members
 import server/verbs { Verbs }
@@ -11,6 +14,7 @@ pub fn add_routes(edit router: http.Router<Text>) {
   router.with(members.slow, group => {
     group.write("POST /join", join)
     group.write("POST /login", log_in)
+    group.write("POST /password", change_password)
   })
 }
 
@@ -25,4 +29,28 @@ fn log_in(_: Anyone<NoLimit>, request: Request) -> Response {
 
 fn log_out(caller: SignedIn<Text>, request: Request) -> Response {
   members.log_out(request, caller, database)
+}
+
+// This ends all of the account's logins, and responds as a new one does.
+fn change_password(caller: SignedIn<Text>, request: Request) -> Response {
+  old_password = account.password_in(request, "old_password")
+  new_password = account.password_in(request, "new_password")
+  check_new_password_is_not_name(caller, request)
+  members.new_password(request, caller, old_password, new_password, database, (_, member) => {
+    member.to_response()
+  })
+}
+
+// Of joining's rules for a password, `members.new_password` leaves out this one.
+fn check_new_password_is_not_name(caller: SignedIn<Text>, request: Request) {
+  member = database.members().get(caller.id) else panic("an account is never removed")
+
+  // A Password can't be compared, so read it as text. That refuses only a NUL, which no name has.
+  typed = account.text_in(request, "new_password") catch error.Error { status: 400, .. } { return }
+  if unicode.name_key(typed) == unicode.name_key(member.name) {
+    fail error.bad_request(
+      "the password can't be the name that you sign in with",
+      code: "bad_password",
+    )
+  }
 }

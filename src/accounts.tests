@@ -1,6 +1,6 @@
 import json
 import tasks
-import server/scenarios { Reply, TestClient, anonymous, as_user, kill, power_loss, start }
+import server/scenarios { Reply, TestClient, anonymous, as_user, kill, power_loss, start, wait }
 import ./designs { screening }
 import ./scenes { new_team, sign_up, start_contest, submit, with_server }
 
@@ -87,6 +87,9 @@ test "just the latest password, and the tokens given out since it was set, get i
           reply = send_change(client, from.text(), to.text())
           expect reply.status()
             == if not is_live { 401 } else if from != current { 403 } else { 200 }
+
+          // Guesses are limited, as the next test shows.
+          if reply.status() == 403 { wait(30s) }
           if reply.status() == 200 {
             current = to
             for edit earlier in tokens { earlier.1 = false }
@@ -101,6 +104,16 @@ test "just the latest password, and the tokens given out since it was set, get i
 
       for (client, is_live) in tokens { expect is_signed_in(client) == is_live }
     }
+  })
+}
+
+test "a token can't be used to guess the password quickly" with scenarios {
+  with_server(() => {
+    red = sign_up("red")
+    guesses = List.filled_by(11, _ => send_change(red, "a guess", "another long password").status())
+    expect guesses == List.filled(10, 403) + [429]
+    wait(30s)
+    expect send_change(red, "red password", "another long password").status() == 200
   })
 }
 

@@ -5,7 +5,7 @@ import server/request_search
 import server/scenarios { TestClient, kill, start }
 import ./contests { ContestView }
 import ./production { Results }
-import ./scenes { choose, log_in, sign_up, start_contest, submit, with_server }
+import ./scenes { choose, log_in, renew_password, sign_up, start_contest, submit, with_server }
 import ./trials { Measurement, Plan, Setup }
 
 // Hosts and enters a contest, and plays its first night.
@@ -28,7 +28,7 @@ fn begin_playing(owner: TestClient, name: Str, nights: Int) -> Text {
 
 // A customer has one contest that's over, and one that's under way.
 fn set_up_customer(name: Str) -> Customer {
-  (owner, spare) = (sign_up(name), log_in(name))
+  (owner, spare) = (renew_password(sign_up(name)), log_in(name))
   finished = begin_playing(owner, name, nights: 1)
   expect owner.post("{finished}/production-day", "").status() == 204
   expect owner.get("{finished}/results").status() == 200

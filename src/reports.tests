@@ -4,7 +4,7 @@ import ./analysis { Warning }
 import ./designs { foldover, follow_up, mixed, one_at_a_time, screening }
 import ./effects { all_effects }
 import ./fits { all_terms }
-import ./scenes { new_team, sign_up, start_contest, submit, with_server }
+import ./scenes { new_team, renew_password, sign_up, start_contest, submit, with_server }
 
 fn report_at(team: TestClient, path: Str) -> Report { json.decode<Report>(team.get(path).body) }
 
@@ -337,9 +337,9 @@ test "a fit names an unknown term, and refuses whatever the report does" with sc
 test "neither a rival nor the host can tell what a team tried" with scenarios {
   set_time_limit(120s)
   two_worlds.run(with_server, worlds => {
-    host = sign_up("host")
+    host = renew_password(sign_up("host"))
     contest = start_contest(host, nights: 2)
-    (red, blue) = (new_team(contest, "red"), new_team(contest, "blue"))
+    (red, blue) = (new_team(contest, "red"), renew_password(new_team(contest, "blue")))
     _ = submit(blue, contest, 1, screening)
     _ = worlds.secretly_either(
       owner: red,

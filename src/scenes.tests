@@ -14,6 +14,13 @@ pub fn log_in(name: Str) -> TestClient {
     .with_login(anonymous().post("/login", "name={name}&password={name}+password", :form))
 }
 
+// Sets the account's password to what it was, and returns its only login that's left.
+pub fn renew_password(client: TestClient) -> TestClient {
+  password = "{client.name}+password"
+  changed = client.post("/password", "old_password={password}&new_password={password}", :form)
+  as_user(client.name).with_login(changed)
+}
+
 // Returns the new contest's path.
 pub fn start_contest(host: TestClient, nights: Int, name: Str = "March") -> Text {
   created = host.post("/contests", json.object().put("name", name).put("nights", nights).finish())

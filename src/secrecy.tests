@@ -2,7 +2,7 @@ import json
 import server/scenarios { TestClient, anonymous, served_routes }
 import server/two_worlds
 import ./designs { screening }
-import ./scenes { choose, new_team, plan_body, sign_up, start_contest, with_server }
+import ./scenes { choose, new_team, plan_body, renew_password, sign_up, start_contest, with_server }
 
 // If this fails, give the new route a case in `Get`, so that the proofs cover it too.
 test "the proofs cover every GET of stored data" with scenarios {
@@ -113,9 +113,9 @@ test "until the production day, neither a rival nor the host can tell what a tea
 
   // The results are meant to show each team's choice.
   two_worlds.run(with_server, except: ["POST /contests/:id/production-day"], worlds => {
-    host = sign_up("host")
+    host = renew_password(sign_up("host"))
     contest = start_contest(host, nights: 2)
-    (red, blue) = (new_team(contest, "red"), new_team(contest, "blue"))
+    (red, blue) = (new_team(contest, "red"), renew_password(new_team(contest, "blue")))
     _ = choose(blue, contest, "+++++++")
     _ = worlds.secretly(
       owner: red,
