@@ -195,3 +195,10 @@ test "whatever fails, the password and the tokens change together or not at all"
       == if has_changed { 401 } else { 200 }
   })
 }
+
+test "a script that logs in on each run doesn't sign out its teammates" with scenarios {
+  with_server(() => {
+    clients = [sign_up("red")] + List.filled_by(25, _ => scenes.log_in("red"))
+    expect clients.count(is_signed_in) == 26
+  })
+}
