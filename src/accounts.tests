@@ -1,6 +1,8 @@
 import json
 import tasks
-import server/scenarios { Reply, TestClient, anonymous, as_user, kill, power_loss, start, wait }
+import server/scenarios {
+  Reply, TestClient, anonymous, as_user, kill, move_clock, power_loss, start, wait,
+}
 import ./designs { screening }
 import ./scenes { new_team, sign_up, start_contest, submit, with_server }
 
@@ -200,5 +202,22 @@ test "a script that logs in on each run doesn't sign out its teammates" with sce
   with_server(() => {
     clients = [sign_up("red")] + List.filled_by(25, _ => scenes.log_in("red"))
     expect clients.count(is_signed_in) == 26
+  })
+}
+
+test "each of 1,000 logins lasts, and one more ends just the least recently used" with scenarios {
+  set_time_limit(120s)
+  with_server(() => {
+    var clients = [sign_up("red")] + List.filled_by(999, _ => scenes.log_in("red"))
+    kill()
+    move_clock(29 * 24h)
+    start([])
+    expect clients.count(is_signed_in) == 1_000
+
+    // The first 31 are then used again. NOTES.md asks about more than that.
+    wait(1m)
+    expect clients[..31].all(is_signed_in)
+    clients.push(scenes.log_in("red"))
+    for at, client in clients { expect is_signed_in(client) == (at != 31) }
   })
 }
