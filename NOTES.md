@@ -1,5 +1,8 @@
 # Notes
 
+## Open questions
+- **Is it enough that the login which ends is the least recently used of the 32 oldest?** The owner asked for the least recently used of all 1,000. The server library looks only at the 32 oldest, and won't list an account's logins to a caller who is still logging in. The two differ only if all 32 have been used since some newer login last was. One of the 32 then ends in its place, and has to log in again. To be exact, we'd have to keep logins ourselves.
+
 ## Rules that always hold
 1. We're told that two effects are inseparable exactly when their highs and lows were identical, or opposite, across our trials.
 2. Our estimates come from our own measurements alone, and nobody else sees our plans or measurements.
@@ -32,7 +35,7 @@
 - Every team grinds the same production rings. Teams that tie share a place, and one that chose nothing is listed as unscored.
 - The results show each team's choice. Its plans and measurements stay private.
 - A contest's first shift by the clock has to be in the future. Later ones don't follow daylight saving.
-- A login lasts 30 days, so a team may have to log in again before its production day.
+- A team may have to log in again before its production day, since a contest can outlast a login.
 - A new password may be the same as the old one. That ends every earlier token, but the password still logs in.
 - `POST /password` gives its 400 before any 403, and a missing password gets that 400 too. After ten wrong old passwords, an account gets one try every 30 seconds, and 429 in between.
 - Names have 1 to 80 characters, and at least one has to be visible. A contest's teams need different names, ignoring case, the amount of space between words and invisible characters.

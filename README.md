@@ -62,7 +62,9 @@ If a contest has a `first_shift`, such as `"2030-03-01T22:00:00Z"`, the clock ru
 
 ## Share an account
 
-A team is one account, whose password its people share. When someone leaves, change it soon, since until then they can too:
+A team is one account, whose password its people share. A login lasts 30 days, and an account can have 1,000 at once. Beyond that, the least recently used of its 32 oldest ends.
+
+When someone leaves, change the password soon, since until then they can too:
 
 ```sh
 token=$(call $api/password --json '{"old_password":"a long password",
@@ -195,6 +197,6 @@ They trust the store and sign-in, and cover calls that don't panic. The sizes of
 - **Requests.** That a route reads the right caller, nights, effects and terms, accepts a valid write, and saves the plan or choice that was sent.
 - **Replies.** That a route sends just what it looked up, and writes it correctly as JSON. Reports and fits are proved to match what's saved, but **it's only tested that you're shown the results, plan, choice and contest as they were saved.**
 - **Names.** The lists of 28 effects and 29 terms, and which names a team or a contest may have. Some invisible names get through (see REVIEWS.md).
-- **Accounts.** That a new password shuts out the old one and every earlier token.
+- **Accounts.** That a new password shuts out the old one and every earlier token, and how long a login lasts.
 - **Who may see a contest,** and its results.
 - **Surviving crashes and races.**

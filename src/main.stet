@@ -52,9 +52,14 @@ fn main() {
 
   http_config = http.Config { max_body: 65_536 }
 
+  // A team's people and scripts all log in to one account.
+  store_options = saved_state.Options {
+    members: members.Options { max_sessions_per_member: 1_000 },
+  }
+
   // Check the settings first, since opening the data may upgrade it, and that can't be undone.
   http_config.validate(host)
-  with saved_state.Store = database.open() {
+  with saved_state.Store = database.open(store_options) {
     cores.each(config.core_count(port), _ => {
       http.serve(
         host,
