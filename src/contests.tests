@@ -54,6 +54,30 @@ test "a name can't be invisible, or differ from a rival's only in what's invisib
   })
 }
 
+test "a name can't hide behind a blank Braille cell, a format character or a change of direction"
+    with scenarios {
+  with_server(() => {
+    host = sign_up("host")
+    contest = start_contest(host, nights: 1)
+    for name in ["Red", "Red Team"] { _ = new_team(contest, name) }
+    for name in ["\u{2800}", "\u{fff9}", "\u{2800} \u{2800}", "\u{202e}deR", "\u{2067}Blue"] {
+      expect host.post("{contest}/teams", named(name)).status() == 400
+      expect host.post("/contests", named(name)).status() == 400
+    }
+
+    for name in ["Red\u{2800}", "Red\u{fff9}", "Red\u{2800}Team"] {
+      refusal = host.post("{contest}/teams", named(name))
+      expect refusal.status() == 409 and refusal.text_at("error") == "name_taken"
+    }
+
+    for at, name in ["שלום", "\u{2817}\u{2811}\u{2819}", "Ｒｅｄ"] {
+      expect sign_up("team{at}").post("{contest}/teams", named(name)).status() == 201
+    }
+  })
+}
+
+fn named(name: Str) -> Text { json.object().put("name", name).finish() }
+
 // Returns the character at this position among those that have a Unicode property, counting round.
 fn char_with(property: Str, position: u16) -> Char {
   ranges = unicode.property_ranges(property) else panic("Unicode has that property")
