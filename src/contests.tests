@@ -86,7 +86,7 @@ fn char_with(property: Str, position: u16) -> Char {
   Char.of(u32(first + position / count % (last - first + 1))) else panic("that's a character")
 }
 
-type Filler = ignorable(u16) | control(u16) | space(u16)
+type Filler = ignorable(u16) | control(u16) | format(u16) | space(u16) | blank_braille
 type Fillers = List<Filler> where it.size <= 3
 
 // Text that leaves no mark. It has no whitespace unless `may_space`.
@@ -94,10 +94,43 @@ fn unseen(fillers: Fillers, may_space: Bool) -> Text {
   chars = fillers.map(filler => match filler {
     :ignorable(position) => char_with("Default_Ignorable_Code_Point", position)
     :control(position) => char_with("Control", position)
+    :format(position) => char_with("Format", position)
     :space(position) => char_with("White_Space", position)
+    :blank_braille => '\u{2800}'
   })
 
-  chars.filter(char => may_space or not char.is_space()).map(char => "{char}").join("")
+  chars
+    .filter(char => may_space or not (char.is_space() or char == '\u{2800}'))
+    .map(char => "{char}")
+    .join("")
+}
+
+const redirects = [0x202a, 0x202b, 0x202c, 0x202d, 0x202e, 0x2066, 0x2067, 0x2068, 0x2069]
+
+fn code_points(properties: [Str]) -> Set<Int> {
+  var found = Set<Int>()
+  for property in properties {
+    ranges = unicode.property_ranges(property) else panic("Unicode has that property")
+    for range in ranges.chunks(2) {
+      for code in range[0]..=range[1] { found.add(code) }
+    }
+  }
+
+  found
+}
+
+test "of all of Unicode, just the listed characters count as a space, as invisible or as a redirect" {
+  set_time_limit(120s)
+  var spaces = code_points(["White_Space"])
+  spaces.add(0x2800)
+  invisible = code_points(["Default_Ignorable_Code_Point", "Control", "Format"])
+  for code in 0..=0x10_ffff {
+    char = Char.of(u32(code)) else continue
+    (is_space, read) = (spaces.has(code), as_read("1{char}2"))
+    expect (read == "1 2") == is_space and (read == "12") == (invisible.has(code) and not is_space)
+    expect (VisibleName.of("{char}") is none) == (is_space or invisible.has(code))
+    expect (VisibleName.of("1{char}2") is none) == redirects.has(code)
+  }
 }
 
 test "a name is taken or blank just when it reads that way" (
@@ -112,15 +145,15 @@ test "a name is taken or blank just when it reads that way" (
     _ = new_team(contest, "red")
     expect sign_up("rival").post("{contest}/teams", `{"name":"Café Crew"}`).status() == 201
     (edge, hidden, gap) = (unseen(around, true), unseen(inside, false), unseen(between, true))
-    for (name, status) in [
+    for (name, status_as_read) in [
       ("{edge}{hidden}{gap}", 400),
       ("{edge}R{hidden}ED{edge}", 409),
       ("{edge}cafe{hidden}\u{301} {gap}crew", 409),
       ("{edge}Caf{hidden}é{hidden}Crew", 201),
     ] {
-      body = json.object().put("name", name).finish()
-      expect host.post("{contest}/teams", body).status() == status
-      expect host.post("/contests", body).status() == if status == 400 { 400 } else { 201 }
+      status = if name.chars.any(char => redirects.has(Int(char))) { 400 } else { status_as_read }
+      expect host.post("{contest}/teams", named(name)).status() == status
+      expect host.post("/contests", named(name)).status() == if status == 400 { 400 } else { 201 }
     }
   })
 }
