@@ -25,7 +25,7 @@
 - The effects are the seven settings and their 21 pairs. The grinder has no interactions of three or more settings, so reports and fits leave those out.
 - A host may play, and sees no more than any team. With no clock, they can run a night or the production day before their rivals are ready.
 - If the server is down at a shift's time, every missed shift runs as soon as it's back, so teams can lose nights, or go unscored. Until a late shift has run, it still takes plans and choices.
-- Anyone who can reach the server may sign up, and anyone with a contest's id may enter it, under any name that's free. A name may copy a rival's with letters from another alphabet. Nothing is ever removed, so unwanted entries can fill a contest, and enough accounts can fill the server.
+- Anyone who can reach the server may sign up, and anyone with a contest's id may enter it, under any name that's free. A name may copy a rival's with letters from another alphabet, with full-width ones, or by Turkish case. Names that differ only in a regional flag, such as England's and Scotland's, count as the same. Nothing is ever removed, so unwanted entries can fill a contest, and enough accounts can fill the server.
 - A plan of more than eight trials is refused whole. A setup may be repeated, and a team may plan any night ahead.
 - Trials that a team doesn't use are lost. Its report on a night with no plan has no measurements.
 - Effects that never varied have identical or opposite patterns, so they're called inseparable too. With one trial or none, that's all 28.
@@ -39,6 +39,7 @@
 - A new password may be the same as the old one. That ends every earlier token, but the password still logs in.
 - `POST /password` gives its 400 before any 403, and a missing password gets that 400 too. After ten wrong old passwords, an account gets one try every 30 seconds, and 429 in between.
 - Names have 1 to 80 characters, and at least one has to be visible. A contest's teams need different names, ignoring case, the amount of space between words and invisible characters.
+- In a new name, U+2800 counts as a space, and Unicode's format, control and default-ignorable characters as invisible. One with any of U+202A to U+202E or U+2066 to U+2069, which redirect text, gets 400. Names that are already saved stay, even if they'd now be refused.
 - A contest has at most 100 teams. An account hosts at most 1,000 contests, and enters at most 1,000.
 - A term or a prediction is settled if every set of values that fits best agrees on it. That's exact, so one that's nearly tangled still gets its figure, however wild.
 - A fit's figure that's exactly halfway between two tenths goes to the even one, as in a report.

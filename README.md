@@ -58,7 +58,7 @@ If a contest has a `first_shift`, such as `"2030-03-01T22:00:00Z"`, the clock ru
 
 **If you host,** know these two things:
 - **Downtime costs teams their nights.** The clock doesn't pause. Every shift that was missed runs as soon as the server is back, one after another, and that may include the production day. Ask teams to save plans ahead, and a choice early.
-- **Entry is open.** Anyone who can reach the server may sign up, and anyone with a contest's id may enter it, even under a second account or a name that looks like a rival's. You can't remove an entry, and a contest is full at 100. So give the id only to your teams, check the list of teams, and keep the server where only your players can reach it.
+- **Entry is open.** Anyone who can reach the server may sign up, and anyone with a contest's id may enter it, even under a second account. Blank names are refused, and so is a rival's with other case, spacing or invisible characters, but some look-alikes get in, such as `Ｒｅｄ` beside `Red`. You can't remove an entry, and a contest is full at 100. So give the id only to your teams, check the list of teams, and keep the server where only your players can reach it.
 
 ## Share an account
 
@@ -196,7 +196,7 @@ Only tested: that src/secrecy.stet covers every GET of saved data, and that the 
 They trust the store and sign-in, and cover calls that don't panic. The sizes of inputs and the quotas are checked at run time. These are only tested:
 - **Requests.** That a route reads the right caller, nights, effects and terms, accepts a valid write, and saves the plan or choice that was sent.
 - **Replies.** That a route sends just what it looked up, and writes it correctly as JSON. Reports and fits are proved to match what's saved, but **it's only tested that you're shown the results, plan, choice and contest as they were saved.**
-- **Names.** The lists of 28 effects and 29 terms, and which names a team or a contest may have. Some invisible names get through (see REVIEWS.md).
+- **Names.** The lists of 28 effects and 29 terms, and which names a team or a contest may have.
 - **Accounts.** That a new password shuts out the old one and every earlier token, and how long a login lasts.
 - **Who may see a contest,** and its results.
 - **Surviving crashes and races.**

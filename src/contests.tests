@@ -1,8 +1,13 @@
 import json
 import tasks
 import unicode
-import server/scenarios { anonymous }
-import ./scenes { new_team, sign_up, start_contest, with_server }
+import server/members
+import server/saved_state
+import server/scenarios { anonymous, kill, start }
+import ./accounts
+import ./main
+import ./production { Results }
+import ./scenes { choose, new_team, sign_up, start_contest, with_server }
 
 test "a contest lasts a month, unless its host asks for fewer nights" with scenarios {
   with_server(() => {
@@ -168,5 +173,64 @@ test "of teams that enter at once under names that read alike, just one gets in"
     }))
 
     expect statuses.sorted() == [201, 409, 409]
+  })
+}
+
+// Stands for an earlier release, by saving a team under any name that the stored type allows.
+fn serve_any_name() {
+  with saved_state.Store = database.open() {
+    http.serve(
+      "127.0.0.1",
+      scenarios.port,
+      http.Config {},
+      request => members.identify_caller(request, database.members()),
+      http.coded_errors,
+      router => {
+        accounts.add_routes(edit router)
+        router.write("POST /contests", create)
+        router.write("POST /contests/:id/teams", enter_unchecked)
+      },
+      store: database.upkeep(),
+    )
+  }
+}
+
+data AnyTeam is Json { name: contest.Name }
+
+fn enter_unchecked(caller: SignedIn<Text>, request: Request, id: Str, new: AnyTeam) -> Response {
+  database.write(request, caller, (state, tx) => {
+    state.teams.insert((id, tx.user_id), Team { name: new.name })
+    http.empty(201)
+  })
+}
+
+fn either_release() -> u8 {
+  if Env.get("RELEASE") != "earlier" { return main.main() }
+  serve_any_name() catch _ { return 1 }
+  0
+}
+
+test "teams whose saved names would now be refused play to the end" with scenarios {
+  scenarios.run(either_release, settings: ["RELEASE=earlier"], () => {
+    host = sign_up("host")
+    contest = start_contest(host, nights: 1)
+    saved: List<Text> = ["Red", "Red\u{2800}", "\u{202e}deR"]
+    teams = [0, 1, 2].map(at => sign_up("team{at}"))
+    for at, team in teams {
+      expect team.post("{contest}/teams", named(saved[at])).status() == 201
+    }
+
+    kill()
+    start(["RELEASE=this"])
+
+    expect host.post("{contest}/teams", named("\u{2800}")).status() == 400
+    for team in teams + [new_team(contest, "Blue")] {
+      expect choose(team, contest, "+++++++").status() == 200
+    }
+
+    expect host.post("{contest}/nights/1/run", "").status() == 204
+    expect host.post("{contest}/production-day", "").status() == 204
+    results = json.decode<Results>(host.get("{contest}/results").body)
+    expect results.standings.map(row => "{row.team}").sorted() == (saved + ["Blue"]).sorted()
   })
 }
