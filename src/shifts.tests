@@ -1,6 +1,9 @@
 import json
 import tasks
-import server/scenarios { TestClient, kill, move_clock, start, wait }
+import time
+import server/scenarios {
+  TestClient, anonymous, becomes_true, kill, move_clock, set_disk_fault, start, wait,
+}
 import ./designs { foldover, screening }
 import ./production { Results }
 import ./scenes { choose, log_in, new_team, sign_up, start_contest, submit, with_server }
@@ -289,5 +292,37 @@ test "the clock runs the longest contest to its end, a night a day" with scenari
     expect red.get("{contest}/results").status() == 404
     skip(24h)
     expect red.get("{contest}/results").text_at("standings.0.team") == "red"
+  })
+}
+
+fn health() -> Int { anonymous().get("/healthz").status() }
+
+test "the server is unhealthy while a night or the production day is over a minute late"
+    with scenarios {
+  with_server(() => {
+    host = sign_up("host")
+    _ = start_contest(host, nights: 1, name: "Run by its host")
+    contest = "/contests/{host.post("/contests", tonight).text_at("id")}"
+    for _ in ["night 1", "night 2", "the production day"] {
+      due = host.get(contest).text_at("next_shift")
+      set_disk_fault(:full)
+      move_clock((time.parse(due) else panic("that's a time")) - Clock.now())
+      wait(30s)
+      expect health() == 200
+      wait(60s)
+      unhealthy = anonymous().get("/healthz")
+      expect unhealthy.status() == 503
+      expect not unhealthy.contains("March")
+        and not unhealthy.contains(contest.trim_prefix("/contests/"))
+      expect host.get(contest).text_at("next_shift") == due
+
+      set_disk_fault(:ok)
+      expect becomes_true(2m, () => not host.get(contest).contains(due))
+      wait(1s)
+      expect health() == 200
+    }
+
+    skip(48h)
+    expect host.get("{contest}/results").status() == 200 and health() == 200
   })
 }
