@@ -37,7 +37,6 @@ fn add_routes(edit router: http.Router<Text>) {
   plans.add_routes(edit router)
   shifts.add_routes(edit router)
   reports.add_routes(edit router)
-  router.health("/healthz", () => true)
 }
 
 fn sign_in(request: http.SignInRequest) -> auth.SignIn<Text> {

@@ -18,6 +18,15 @@ pub fn add_routes(edit router: http.Router<Text>) {
   router.background(
     () => jobs.when_due(database, state => state.contests.times(it => it.shifts), run_due_shift)
   )
+  router.health("/healthz", () => is_on_time(database.state(), Clock.now()))
+}
+
+pub fn is_on_time(state: State, now: Moment) -> Bool {
+  claim result == every id: Text {
+    if state.contests.row(id)?.next_shift is some(due) { now - due <= 60s }
+  }
+
+  true
 }
 
 fn run_due_shift(edit state: State, edit tx: Tx, id: Str) {

@@ -326,3 +326,32 @@ test "the server is unhealthy while a night or the production day is over a minu
     expect host.get("{contest}/results").status() == 200 and health() == 200
   })
 }
+
+type Seconds = Int where 1 <= it <= 100
+type FirstShifts = List<Seconds> where 1 <= it.size <= 4
+
+// It asks often enough to get an answer that the library has kept from before the minute was up.
+test "the server never calls itself healthy while any contest's shift is over a minute late" (
+  first_shifts: FirstShifts,
+) with scenarios {
+  set_time_limit(120s)
+  with_server(() => {
+    host = sign_up("host")
+    times = first_shifts.map(seconds => Clock.now() + 1m + 1s * seconds)
+    for due in times {
+      body = json.object().put("name", "March").put("first_shift", "{due}").finish()
+      expect host.post("/contests", body).status() == 201
+    }
+
+    set_disk_fault(:full)
+    earliest = times.min() else panic("there's a contest")
+    wait(earliest + 59s - Clock.now())
+    while Clock.now() - earliest < 61s {
+      late_by = Clock.now() - earliest
+      status = health()
+      if late_by > 60s { expect status == 503 }
+      if Clock.now() - earliest < 59_750ms { expect status == 200 }
+      wait(70ms)
+    }
+  })
+}
