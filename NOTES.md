@@ -18,6 +18,7 @@
 12. We get an estimate for every effect that we picked, once, and for no other.
 13. A fit carries each warning exactly when its rule in README.md says so.
 14. Once we've changed our password, neither the old one nor an earlier token gets anyone into our account.
+15. The server never calls itself healthy while a shift is over a minute late.
 
 ## Other rules
 - A contest either runs by the clock, or its host runs each shift.
@@ -25,6 +26,7 @@
 - The effects are the seven settings and their 21 pairs. The grinder has no interactions of three or more settings, so reports and fits leave those out.
 - A host may play, and sees no more than any team. With no clock, they can run a night or the production day before their rivals are ready.
 - If the server is down at a shift's time, every missed shift runs as soon as it's back, so teams can lose nights, or go unscored. Until a late shift has run, it still takes plans and choices.
+- An answer from `/healthz` is reused for a quarter of a second. So that rule 15 holds, its 503 may begin that much early, and it may also end that much late.
 - Anyone who can reach the server may sign up, and anyone with a contest's id may enter it, under any name that's free. A name may copy a rival's with letters from another alphabet, with full-width ones, or by Turkish case. Names that differ only in a regional flag, such as England's and Scotland's, count as the same. Nothing is ever removed, so unwanted entries can fill a contest, and enough accounts can fill the server.
 - A plan of more than eight trials is refused whole. A setup may be repeated, and a team may plan any night ahead.
 - Trials that a team doesn't use are lost. Its report on a night with no plan has no measurements.

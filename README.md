@@ -56,8 +56,9 @@ The rest are under `/contests/ID`:
 
 If a contest has a `first_shift`, such as `"2030-03-01T22:00:00Z"`, the clock runs it in place of the host: a night every 24 hours, and the production day 24 hours after the last.
 
-**If you host,** know these two things:
+**If you host,** know these three things:
 - **Downtime costs teams their nights.** The clock doesn't pause. Every shift that was missed runs as soon as the server is back, one after another, and that may include the production day. Ask teams to save plans ahead, and a choice early.
+- **Watch `GET /healthz`,** which anyone may call. It gives 503 while any contest's night or production day by the clock is more than 60 seconds late, as when there's no room to save it, and 200 again once none is. It names no contest. It doesn't try to save, so it misses a full disk until a shift is late, and a contest that its host runs never counts.
 - **Entry is open.** Anyone who can reach the server may sign up, and anyone with a contest's id may enter it, even under a second account. Blank names are refused, and so is a rival's with other case, spacing or invisible characters, but some look-alikes get in, such as `Ｒｅｄ` beside `Red`. You can't remove an entry, and a contest is full at 100. So give the id only to your teams, check the list of teams, and keep the server where only your players can reach it.
 
 ## Share an account
@@ -174,6 +175,11 @@ Only tested: that the solver's check always passes, the words of the last two wa
 - With a clock, no shift runs before it's due, each is due 24 hours after the one before, and nobody moves or stops the clock.
 
 Only tested: that the clock starts at `first_shift`, that a shift does run once it's due, how a grinder is invented, and the usual size of the noise.
+
+**Health**
+- The check behind `/healthz` passes exactly when no contest's next shift is more than 60 seconds late.
+
+Only tested: that the route asks it of the saved data at the right time, and answers 200 or 503 to match.
 
 **The saved results**
 - A contest gets its results just when it ends, and they reveal its grinder.

@@ -11,6 +11,7 @@ import ./grinder { Grinder }
 import ./plans { Choice, PlanBody }
 import ./production { Results }
 import ./reports { Report }
+import ./shifts
 import ./state { State }
 import ./trials { Measurement, Plan, Setup }
 
@@ -23,10 +24,11 @@ pub type Get =
   | report(id: Text, nights: List<Night>, picked: List<Effect>)
   | fit(id: Text, nights: List<Night>, terms: List<Term>)
   | results(id: Text)
+  | health(now: Moment)
 
 fn Get.is_about(self, contest_id: Str) -> Bool {
   match self {
-    :contests => false
+    :contests | :health(_) => false
     :contest(id) | :plan(id, _) | :choice(id) | :report(id, _, _) | :fit(id, _, _) | :results(id) =>
       id == contest_id
   }
@@ -40,6 +42,7 @@ type Reply =
   | report(Report)
   | fit(Fit)
   | results(Results)
+  | health(Bool)
   | refused(error.Error)
 
 fn reply_to(state: State, viewer: Viewer, get: Get) -> Reply {
@@ -52,6 +55,7 @@ fn reply_to(state: State, viewer: Viewer, get: Get) -> Reply {
       :report(id, nights, picked) => :report(reports.report(state, viewer, id, nights, picked))
       :fit(id, nights, terms) => :fit(reports.fit(state, viewer, id, nights, terms))
       :results(id) => :results(reports.results(state, viewer, id))
+      :health(now) => :health(shifts.is_on_time(state, now))
     }
   } catch refusal {
     :refused(refusal)

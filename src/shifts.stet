@@ -12,21 +12,28 @@ import ./grinder { invent }
 import ./production { Day, Entry }
 import ./state { State, database }
 
+const max_lateness = 60s
+
 pub fn add_routes(edit router: http.Router<Text>) {
   router.write("POST /contests/:id/nights/:night/run", start_night)
   router.write("POST /contests/:id/production-day", start_production)
   router.background(
     () => jobs.when_due(database, state => state.contests.times(it => it.shifts), run_due_shift)
   )
-  router.health("/healthz", () => is_on_time(database.state(), Clock.now()))
+
+  // The router reuses this answer for 250 ms, so it has to hold until then.
+  router.health("/healthz", () => is_on_time(database.state(), Clock.now() + 250ms))
 }
 
+// Whether the clock has kept up, with every contest that it runs.
 pub fn is_on_time(state: State, now: Moment) -> Bool {
   claim result == every id: Text {
     if state.contests.row(id)?.next_shift is some(due) { now - due <= 60s }
   }
 
-  true
+  soonest = state.contests.all_by(it => it.shifts.index).limit(1).values().first() else return true
+  due = soonest.next_shift else panic("a contest in that index has a next shift")
+  now - due <= max_lateness
 }
 
 fn run_due_shift(edit state: State, edit tx: Tx, id: Str) {
