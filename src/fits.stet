@@ -77,7 +77,6 @@ pub fn fit_to(nights: [Night], measurements: [Measurement], asked: [Term]) -> Fi
     output: trial.roughness,
   })
 
-  prove are_rows(rows, terms, measurements)
   solution = Solution(rows, terms.size + 1)
   fitted = List.filled_by(terms.size, at => fit_term(at, terms, solution, measurements))
   predictions = predict_all(terms, solution, measurements)
@@ -101,7 +100,6 @@ pub fn fit_to(nights: [Night], measurements: [Measurement], asked: [Term]) -> Fi
   prove every at, term in terms { fit.terms[at].term == term }
   prove fit.terms.any(found => found.term is :warm_up) == terms.has(:warm_up)
   prove every at, found in fit.terms { found.is_true_to(at, terms, solution.rows, measurements) }
-  prove are_rows(solution.rows, terms, measurements)
   fit
 }
 

@@ -235,6 +235,7 @@ proof fn blind_spot_unsettles(
     inner_of_plus(row.inputs, best.numerators, spot)
   }
 
+  // Moving along a blind spot changes no residual, so the moved values fit just as well.
   prove squares(rows, moved) == squares(rows, best)
   prove fits_best(rows, moved)
   inner_of_plus(weights, best.numerators, spot)
