@@ -65,7 +65,7 @@ If a contest has a `first_shift`, such as `"2030-03-01T22:00:00Z"`, the clock ru
 
 A team is one account, whose password its people share. A login lasts 30 days, and an account can have 1,000 at once. Beyond that, the least recently used of its 32 oldest ends.
 
-When someone leaves, change the password soon, since until then they can too:
+Someone who leaves keeps full access until you change the password, and could change it themselves. So do that soon:
 
 ```sh
 token=$(call $api/password --json '{"old_password":"a long password",
@@ -131,7 +131,7 @@ call -X PUT $contest/choice --json "{\"setup\":\"$setup\"}"
 | `scatter_nm` | How far a measurement typically lies from the fit |
 | `predictions` | All 128 setups, each with its `setup`, its `roughness_nm` (at slot 8, the warm machine, if `warm_up` is among the terms), the `standard_error_nm` of that mean, and its `times_tried`. The smoothest comes first and nulls last. Ties go by the first sign that differs, `+` first |
 | `suggested_setup` | The first prediction's setup, or null if any prediction is null |
-| `warnings` | These are shaped like a report's, and come in the order below. The last two have no `effects` |
+| `warnings` | These are shaped like a report's, and come in the order below. The last two have empty `effects` |
 
 | Kind | When a fit has it |
 |-|-|
