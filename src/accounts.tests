@@ -214,7 +214,7 @@ test "each of 1,000 logins lasts, and one more ends just the least recently used
     start([])
     expect clients.count(is_signed_in) == 1_000
 
-    // The first 31 are then used again. NOTES.md asks about more than that.
+    // The first 31 are then used again. Only the 32 oldest can be ended, as README.md says.
     wait(1m)
     expect clients[..31].all(is_signed_in)
     clients.push(scenes.log_in("red"))
