@@ -51,6 +51,20 @@ test "a new password shuts out the old one, and every earlier token" with scenar
   })
 }
 
+test "a bad new password or a missing old one gets 400, before any 403" with scenarios {
+  with_server(() => {
+    red = sign_up("red")
+    for refusal in [
+      send_change(red, "not the password", "short"),
+      red.post("/password", `{"new_password":"another long password"}`),
+    ] {
+      expect refusal.status() == 400 and refusal.text_at("error") == "bad_password"
+    }
+
+    expect is_signed_in(red)
+  })
+}
+
 type Secret = first | second | third
 
 fn Secret.text(self) -> Text { "the {@name} password" }

@@ -7,7 +7,7 @@ import server/scenarios { anonymous, kill, start }
 import ./accounts
 import ./main
 import ./production { Results }
-import ./scenes { choose, new_team, sign_up, start_contest, with_server }
+import ./scenes { choose, new_team, sign_up, start_contest, submit, with_server }
 
 test "a contest lasts a month, unless its host asks for fewer nights" with scenarios {
   with_server(() => {
@@ -38,6 +38,16 @@ test "only its host and its teams see a contest" with scenarios {
   })
 }
 
+test "an account's contests are listed once each, by name, with capitals first" with scenarios {
+  with_server(() => {
+    host = sign_up("host")
+    contests = ["b", "a", "C"].map(name => start_contest(host, nights: 1, name: name))
+    expect host.post("{contests[0]}/teams", named("Red")).status() == 201
+    listed = json.decode<ContestList>(host.get("/contests").body).contests
+    expect listed.map(contest => contest.name) == ["C", "a", "b"]
+  })
+}
+
 test "a team enters once, under a name of its own" with scenarios {
   with_server(() => {
     contest = start_contest(sign_up("host"), nights: 2)
@@ -45,6 +55,36 @@ test "a team enters once, under a name of its own" with scenarios {
     expect red.post("{contest}/teams", `{"name":"pink"}`).text_at("error") == "already_entered"
     expect blue.post("{contest}/teams", `{"name":" RED"}`).text_at("error") == "name_taken"
     expect blue.post("/contests/unknown/teams", `{"name":"blue"}`).status() == 404
+  })
+}
+
+test "after the production day, a second entry, a plan and a new team each get their own refusal"
+    with scenarios {
+  with_server(() => {
+    host = sign_up("host")
+    contest = start_contest(host, nights: 1)
+    red = new_team(contest, "Red")
+    expect host.post("{contest}/nights/1/run", "").status() == 204
+    expect host.post("{contest}/production-day", "").status() == 204
+    for (refusal, code) in [
+      (red.post("{contest}/teams", named("Pink")), "already_entered"),
+      (submit(red, contest, 1, "+++++++"), "night_has_run"),
+      (sign_up("late").post("{contest}/teams", named("Red")), "contest_over"),
+    ] {
+      expect refusal.status() == 409 and refusal.text_at("error") == code
+    }
+  })
+}
+
+test "a name has at most 80 characters, however many bytes they take" with scenarios {
+  with_server(() => {
+    host = sign_up("host")
+    contest = start_contest(host, nights: 1)
+    for (length, status) in [(81, 400), (80, 201)] {
+      name = "\u{e9}".repeat(length)
+      expect host.post("{contest}/teams", named(name)).status() == status
+      expect host.post("/contests", named(name)).status() == status
+    }
   })
 }
 

@@ -87,6 +87,19 @@ fn team_after(host: TestClient, plans: [Str]) -> (TestClient, Text) {
   (red, contest)
 }
 
+test "a gap of 1.25 slots either way is shown as the even tenth, 1.2" with scenarios {
+  (plan, shown) = each(
+    ("+------ ------- +------ +------ +------", "1.2"),
+    ("+------ +------ +------ ------- +------", "-1.2"),
+  )
+  with_server(() => {
+    (red, contest) = team_after(sign_up("host"), [plan])
+    reply = red.get("{contest}/report")
+    expect reply.text_at("analysis.estimates.0.effect") == "wheel_speed"
+    expect reply.json_at("analysis.estimates.0.high_ran_later_by") == shown
+  })
+}
+
 test "both reports are trimmed to the picked effects, and keep their measurements" with scenarios {
   with_server(() => {
     (red, contest) = team_after(sign_up("host"), [mixed])
@@ -178,6 +191,31 @@ test "an unknown effect is named, before any 403 or 404" with scenarios {
 
     expect red.get("{contest}/report?night=first&effect=feed_rate").text_at("field") == "night"
     expect red.get("{contest}/fit?effect=feed").body == red.get("{contest}/fit").body
+  })
+}
+
+test "a refusal quotes the first unknown name, and says what it should have been" with scenarios {
+  with_server(() => {
+    (red, contest) = team_after(sign_up("host"), [mixed])
+    for page in ["report", "nights/1/report"] {
+      refusal = red.get("{contest}/{page}?effect=feed_rate&effect=speed&effect=feed")
+      expect refusal.status() == 400 and refusal.text_at("error") == "unknown_effect"
+      expect refusal.text_at("message") == `"speed" isn't an effect as the report spells it.`
+    }
+
+    refusal = red.get("{contest}/fit?term=warm_up&term=speed&term=feed")
+    expect refusal.status() == 400 and refusal.text_at("error") == "unknown_term"
+    expect refusal.text_at("message")
+      == `"speed" isn't warm_up, or an effect as the report spells it.`
+  })
+}
+
+test "both reports ignore a term" with scenarios {
+  with_server(() => {
+    (red, contest) = team_after(sign_up("host"), [mixed])
+    for path in ["{contest}/report", "{contest}/nights/1/report"] {
+      expect red.get("{path}?term=speed").body == red.get(path).body
+    }
   })
 }
 
