@@ -12,8 +12,10 @@ import server/saved_state
 import ./access
 import ./accounts
 import ./contests
+import ./fit_route
 import ./plans
 import ./reports
+import ./results
 import ./secrecy
 import ./shifts
 import ./state { database }
@@ -37,6 +39,8 @@ fn add_routes(edit router: http.Router<Text>) {
   plans.add_routes(edit router)
   shifts.add_routes(edit router)
   reports.add_routes(edit router)
+  fit_route.add_routes(edit router)
+  results.add_routes(edit router)
 }
 
 fn sign_in(request: http.SignInRequest) -> auth.SignIn<Text> {

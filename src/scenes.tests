@@ -2,6 +2,7 @@
 import json
 import server/scenarios { Reply, TestClient, anonymous, as_user }
 import ./main
+import ./reports { Report }
 
 pub fn with_server(scene: fn()) { scenarios.run(main.main, scene) }
 
@@ -44,3 +45,17 @@ pub fn submit(team: TestClient, contest: Str, night: Int, plan: Str) -> Reply {
 pub fn choose(team: TestClient, contest: Str, signs: Str) -> Reply {
   team.put("{contest}/choice", json.object().put("setup", signs).finish())
 }
+
+// Returns a team and its contest of six nights, in which these plans have run.
+pub fn team_after(host: TestClient, plans: [Str]) -> (TestClient, Text) {
+  contest = start_contest(host, nights: 6)
+  red = new_team(contest, "red")
+  for at, plan in plans {
+    expect submit(red, contest, at + 1, plan).status() == 200
+    expect host.post("{contest}/nights/{at + 1}/run", "").status() == 204
+  }
+
+  (red, contest)
+}
+
+pub fn report_at(team: TestClient, path: Str) -> Report { json.decode<Report>(team.get(path).body) }

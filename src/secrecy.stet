@@ -6,11 +6,13 @@ import ./access { Viewer }
 import ./contest { Night }
 import ./contests { ContestList, ContestView }
 import ./effects { Effect }
+import ./fit_route
 import ./fits { Fit, Term }
 import ./grinder { Grinder }
 import ./plans { Choice, PlanBody }
 import ./production { Results }
 import ./reports { Report }
+import ./results
 import ./shifts
 import ./state { State }
 import ./trials { Measurement, Plan, Setup }
@@ -53,8 +55,8 @@ fn reply_to(state: State, viewer: Viewer, get: Get) -> Reply {
       :plan(id, night) => :plan(plans.saved_plan(state, viewer, id, night))
       :choice(id) => :choice(plans.saved_choice(state, viewer, id))
       :report(id, nights, picked) => :report(reports.report(state, viewer, id, nights, picked))
-      :fit(id, nights, terms) => :fit(reports.fit(state, viewer, id, nights, terms))
-      :results(id) => :results(reports.results(state, viewer, id))
+      :fit(id, nights, terms) => :fit(fit_route.fit(state, viewer, id, nights, terms))
+      :results(id) => :results(results.saved_results(state, viewer, id))
       :health(now) => :health(shifts.is_on_time(state, now))
     }
   } catch refusal {

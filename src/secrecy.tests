@@ -1,8 +1,10 @@
 import json
 import server/scenarios { TestClient, anonymous, served_routes }
 import server/two_worlds
-import ./designs { screening }
-import ./scenes { choose, new_team, plan_body, renew_password, sign_up, start_contest, with_server }
+import ./designs { foldover, screening }
+import ./scenes {
+  choose, new_team, plan_body, renew_password, sign_up, start_contest, submit, with_server,
+}
 
 // If this fails, give the new route a case in `Get`, so that the proofs cover it too.
 test "the proofs cover every GET of stored data" with scenarios {
@@ -104,6 +106,23 @@ test "until the production day, only your own measurements tell one grinder from
     }
 
     expect grinders.size == plays.size
+  })
+}
+
+test "neither a rival nor the host can tell what a team tried" with scenarios {
+  set_time_limit(120s)
+  two_worlds.run(with_server, worlds => {
+    host = renew_password(sign_up("host"))
+    contest = start_contest(host, nights: 2)
+    (red, blue) = (new_team(contest, "red"), renew_password(new_team(contest, "blue")))
+    _ = submit(blue, contest, 1, screening)
+    _ = worlds.secretly_either(
+      owner: red,
+      outsiders: [blue, host, anonymous()],
+      () => submit(red, contest, 1, foldover),
+      () => submit(red, contest, 1, "+++++++"),
+    )
+    _ = host.post("{contest}/nights/1/run", "")
   })
 }
 
