@@ -1,19 +1,9 @@
 // A team's estimates, and the warnings about what its plan has tangled together.
 import json { Json }
-import ./effects { Effect, all_effects, are_inseparable, identical_or_opposite, sign }
+import ./effects { Effect, all_effects, identical_or_opposite }
 import ./estimates { Estimate, estimate }
-import ./trials { Measurement, Setup }
-
-// Reports and fits both give the first. The next three are a report's, and the last two a fit's.
-pub type WarningKind =
-  | inseparable
-  | never_varied
-  | partly_tangled
-  | warm_up
-  | few_spare_trials
-  | no_warm_up
-
-pub data Warning { kind: WarningKind, effects: List<Effect>, message: Text }
+import ./trials { Measurement }
+import ./warnings { Warning, WarningKind, calls_inseparable, has_true_signs, inseparable_groups }
 
 pub data Analysis is Json { estimates: List<Estimate>, warnings: List<Warning> }
 
@@ -37,7 +27,7 @@ pub fn analyze(measurements: [Measurement], picked: [Effect] = []) -> Analysis u
 
   // A team is told of every inseparable pair, whatever it picks. That's rule 1 in NOTES.md.
   groups = inseparable_groups(measurements.map(trial => trial.setup))
-  others = cautions(estimates)
+  others = estimate_warnings(estimates)
   prove groups.filter(warning => warning.kind is :inseparable) == groups
   prove others.filter(warning => warning.kind is :inseparable).size == 0
   Analysis { estimates, warnings: groups + others }
@@ -68,7 +58,7 @@ pub spec fn Analysis.is_true_to(self, measurements: [Measurement], picked: [Effe
     and (every at, found in @estimates {
       found.effect == effects[at] and found.is_true_to(measurements)
     })
-    and cautions_agree(@warnings, @estimates)
+    and warns_of_estimates(@warnings, @estimates)
     and (every a in all_effects {
       every b in all_effects {
         if a != b {
@@ -100,98 +90,8 @@ pub spec fn Analysis.has_whole_groups(self, measurements: [Measurement]) -> Bool
     == inseparable_groups(measurements.map(trial => trial.setup))
 }
 
-spec fn calls_inseparable(warnings: [Warning], a: Effect, b: Effect) -> Bool {
-  any warning in warnings {
-    warning.kind is :inseparable and warning.effects.has(a) and warning.effects.has(b)
-  }
-}
-
-// The warning's message is an equation between its effects that held in every trial.
-spec fn has_true_signs(warning: Warning, setups: [Setup]) -> Bool {
-  any chain: List<Term> {
-    is_true_chain(chain, warning.effects, setups) and warning.message == describe(chain)
-  }
-}
-
-spec fn is_true_chain(chain: [Term], group: [Effect], setups: [Setup]) -> Bool {
-  chain.size == group.size and every at, term in chain {
-    factor = if term.has_minus { -1 } else { 1 }
-    term.effect == group[at]
-      and every setup in setups { factor * sign(term.effect, setup) == sign(group[0], setup) }
-  }
-}
-
-pub fn inseparable_groups(setups: [Setup]) -> List<Warning> {
-  claim every warning in result {
-    warning.kind is :inseparable and has_true_signs(warning, setups)
-  }
-
-  claim every a in all_effects {
-    every b in all_effects {
-      if a != b {
-        calls_inseparable(result, a, b) == identical_or_opposite(a, b, setups)
-      }
-    }
-  }
-
-  var warnings = List<Warning>()
-  for done, effect in all_effects {
-    invariant every warning in warnings { is_one_group(warning.effects, setups) }
-
-    invariant every a in all_effects[..done] {
-      every b in all_effects {
-        if a != b and identical_or_opposite(a, b, setups) { calls_inseparable(warnings, a, b) }
-      }
-    }
-
-    group = group_of(effect, setups)
-    if group.size > 1 {
-      warnings.push_unique(Warning {
-        kind: :inseparable,
-        effects: group,
-        message: describe(alias_chain(group, setups)),
-      })
-    }
-  }
-
-  warnings
-}
-
-fn group_of(effect: Effect, setups: [Setup]) -> List<Effect> {
-  claim is_one_group(result, setups)
-  claim if all_effects.has(effect) { result.has(effect) }
-  claim every other in all_effects {
-    if identical_or_opposite(effect, other, setups) { result.has(other) }
-  }
-
-  all_effects.filter(other => are_inseparable(effect, other, setups))
-}
-
-spec fn is_one_group(group: [Effect], setups: [Setup]) -> Bool {
-  every a in group {
-    every b in group { identical_or_opposite(a, b, setups) }
-  }
-}
-
-data Term { effect: Effect, has_minus: Bool }
-
-// Gives a minus sign to each effect whose pattern is opposite to the first one's.
-fn alias_chain(group: [Effect], setups: [Setup]) -> List<Term> {
-  claim if is_one_group(group, setups) { is_true_chain(result, group, setups) }
-
-  group.map(effect => Term {
-    effect,
-    has_minus: setups.any(setup => effect.is_high(setup) != group[0].is_high(setup)),
-  })
-}
-
-fn describe(chain: [Term]) -> Text {
-  terms = chain.map(term => if term.has_minus { "-{term.effect}" } else { "{term.effect}" })
-  "These trials can't tell these apart: {terms.join(" = ")}."
-}
-
 // Each of the other warnings names just the effects whose estimates show a reason for it.
-spec fn cautions_agree(warnings: [Warning], estimates: [Estimate]) -> Bool {
+spec fn warns_of_estimates(warnings: [Warning], estimates: [Estimate]) -> Bool {
   every effect: Effect {
     warns_of(warnings, :never_varied, effect)
         == (any found in estimates { found.effect == effect and found.change is none })
@@ -210,9 +110,9 @@ spec fn warns_of(warnings: [Warning], kind: WarningKind, effect: Effect) -> Bool
   any warning in warnings { warning.kind == kind and warning.effects.has(effect) }
 }
 
-fn cautions(estimates: [Estimate]) -> List<Warning> {
+fn estimate_warnings(estimates: [Estimate]) -> List<Warning> {
   claim every warning in result { warning.kind is not :inseparable }
-  claim cautions_agree(result, estimates)
+  claim warns_of_estimates(result, estimates)
 
   possible = [
     Warning {

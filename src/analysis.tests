@@ -1,67 +1,34 @@
 import ./designs { foldover, measured, mixed, one_at_a_time, screening, twelve_trials }
 import ./estimates { Tenths }
-import ./trials { Plan, Setting }
+import ./trials { Plan, Setup }
 
-fn warnings(plan: Str, kind: WarningKind) -> List<Warning> {
+fn warnings_of(plan: Str, kind: WarningKind) -> List<Warning> {
   analyze(measured(plan, (_, _) => 400)).warnings.filter(warning => warning.kind == kind)
 }
 
 fn warned_settings(plan: Str, kind: WarningKind) -> List<Text> {
-  warned = warnings(plan, kind).flat_map(warning => warning.effects)
+  warned = warnings_of(plan, kind).flat_map(warning => warning.effects)
   warned.filter(effect => effect is :main(_)).map(effect => "{effect}")
 }
 
 test "the screening plan tangles the 28 effects into seven groups of four" {
-  expect warnings(screening, :inseparable).map(warning => warning.effects.size) == [4; 7]
-  expect warnings(screening, each(WarningKind.never_varied, :partly_tangled)).is_empty()
-}
-
-test "a warning marks the patterns that are opposite" {
-  expect warnings(foldover, :inseparable)[0].message
-    == "These trials can't tell these apart: wheel_speed = -work_speed*depth_of_cut"
-      + " = -feed_rate*coolant_flow = -dress_lead*spark_out."
-}
-
-// Reads a term of a warning, such as "-feed_rate*spark_out", as a player would, and works out
-// whether it's 1 or -1 in a trial whose setup is written as `signs`.
-fn value_of(term: Str, signs: Str) -> Int {
-  var value = if term.starts_with("-") { -1 } else { 1 }
-  for name in term.trim_prefix("-").split('*') {
-    setting = Setting.from_name(name) else panic("that isn't a setting")
-    if signs[Int(setting)] == '-' { value = -value }
-  }
-
-  value
-}
-
-test "the equation in a warning holds in every trial" (plan: Plan) {
-  signs = plan.map(setup => "{setup}")
-  for warning in warnings(signs.join(" "), :inseparable) {
-    equation = warning.message.trim_prefix("These trials can't tell these apart: ").trim_suffix(".")
-    terms = equation.split_text(" = ").map(term => "{term}")
-    expect terms.map(term => "{term.trim_prefix("-")}") == warning.effects.map(effect => "{effect}")
-    expect not terms[0].starts_with("-")
-    expect signs.all(trial => terms.all(term => value_of(term, trial) == value_of(terms[0], trial)))
-  }
-}
-
-test "with no trials, nothing is marked as opposite" {
-  expect not warnings("", :inseparable)[0].message.contains("-")
+  expect warnings_of(screening, :inseparable).map(warning => warning.effects.size) == [4; 7]
+  expect warnings_of(screening, each(WarningKind.never_varied, :partly_tangled)).is_empty()
 }
 
 test "with one trial or none, nothing varies and everything is inseparable" {
   plan = each("", "+-+-+-+", "+-+-+-+ +-+-+-+")
-  expect warnings(plan, each(WarningKind.inseparable, :never_varied)) is [only]
+  expect warnings_of(plan, each(WarningKind.inseparable, :never_varied)) is [only]
     and only.effects == all_effects
 }
 
 test "one setting at a time leaves nothing inseparable, and still gets a warning" {
-  expect warnings(one_at_a_time, :inseparable).is_empty()
+  expect warnings_of(one_at_a_time, :inseparable).is_empty()
   expect warned_settings(one_at_a_time, :partly_tangled).size == 7
 }
 
 test "a balanced plan can be partly tangled, and isn't called unbalanced" {
-  expect warnings(twelve_trials, :partly_tangled) is [only]
+  expect warnings_of(twelve_trials, :partly_tangled) is [only]
     and only.effects == all_effects
     and not only.message.contains("unbalanced")
 }
@@ -183,7 +150,7 @@ test "picking one effect doesn't hide what it's inseparable from" {
   trimmed = analyze(measured(screening, (_, _) => 400), named("wheel_speed"))
   expect trimmed.warned()[0]
     == "inseparable: wheel_speed work_speed*depth_of_cut feed_rate*coolant_flow dress_lead*spark_out"
-  expect trimmed.warnings[..7] == warnings(screening, :inseparable)
+  expect trimmed.warnings[..7] == warnings_of(screening, :inseparable)
   expect trimmed.warned()[7..] == ["warm_up: wheel_speed"]
 }
 

@@ -1,9 +1,9 @@
 import json { Json }
 import server/scenarios { Reply }
-import ./analysis { Warning }
 import ./designs { foldover, follow_up, one_at_a_time, screening }
 import ./fits { all_terms }
 import ./scenes { new_team, report_at, sign_up, start_contest, submit, team_after, with_server }
+import ./warnings { Warning }
 
 test "a fit is made from just the report on its nights, during the contest and after it"
     with scenarios {

@@ -1,6 +1,5 @@
 // The terms that a team picks, fitted together, and what they predict of every setup.
 import json { Json }
-import ./analysis { Warning, WarningKind, inseparable_groups }
 import ./contest { Night }
 import ./effects { Effect, all_effects, are_inseparable, identical_or_opposite, sign }
 import ./estimates { Tenths }
@@ -8,6 +7,7 @@ import ./fractions { Fraction }
 import ./least_squares { Row, Solution, is_least_squares }
 import ./matrices { unit }
 import ./trials { Measurement, Setup, Slot, all_setups, trials_per_night }
+import ./warnings { Warning, WarningKind, inseparable_groups }
 
 const min_spare_trials = 8
 
@@ -92,7 +92,7 @@ pub fn fit_to(nights: [Night], measurements: [Measurement], asked: [Term]) -> Fi
     predictions,
     suggested_setup: if is_complete { predictions[0].setup } else { none },
     warnings: inseparable_groups(measurements.map(trial => trial.setup))
-      + cautions(terms, spare_trials),
+      + suggestion_warnings(terms, spare_trials),
   }
 
   prove terms == all_terms.filter(term => asked.size == 0 or asked.has(term))
@@ -103,7 +103,8 @@ pub fn fit_to(nights: [Night], measurements: [Measurement], asked: [Term]) -> Fi
   fit
 }
 
-fn cautions(terms: [Term], spare_trials: Int) -> List<Warning> {
+// The reasons why a fit's suggestion may be a bad one, apart from inseparable effects.
+fn suggestion_warnings(terms: [Term], spare_trials: Int) -> List<Warning> {
   var warnings = List<Warning>()
   if spare_trials < min_spare_trials {
     warnings.push(Warning {
