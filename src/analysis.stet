@@ -1,118 +1,37 @@
 // A team's estimates, and the warnings about what its plan has tangled together.
 import json { Json }
-import ./effects { Effect, all_effects, identical_or_opposite }
+import ./effects { Effect, all_effects }
 import ./estimates { Estimate, estimate }
-import ./trials { Measurement }
-import ./warnings { Warning, WarningKind, calls_inseparable, has_true_signs, inseparable_groups }
+import ./trials { Measurement, Setup }
+import ./warnings { Warning, WarningKind, inseparable_groups, tell_of_inseparable }
 
 pub data Analysis is Json { estimates: List<Estimate>, warnings: List<Warning> }
 
 // Estimates the effects in `picked`, or if that's empty, all of them.
 pub fn analyze(measurements: [Measurement], picked: [Effect] = []) -> Analysis uses nothing {
   claim result.is_true_to(measurements, picked)
-  claim result.has_just(picked)
-  claim result.ignores_picks(measurements)
-  claim result.has_whole_groups(measurements)
 
   effects = wanted_effects(picked)
   estimates = effects.map(effect => estimate(effect, measurements))
-  prove every at, effect in effects { estimates[at].effect == effect }
-  prove every effect in effects {
-    any found in estimates { found.effect == effect }
-  }
-
-  prove every effect in all_effects {
-    if picked.size == 0 or picked.has(effect) { effects.has(effect) }
-  }
 
   // A team is told of every inseparable pair, whatever it picks. That's rule 1 in NOTES.md.
   groups = inseparable_groups(measurements.map(trial => trial.setup))
   others = estimate_warnings(estimates)
-  prove groups.filter(warning => warning.kind is :inseparable) == groups
-  prove others.filter(warning => warning.kind is :inseparable).size == 0
+  proof filter_all(groups, warning => warning.kind is :inseparable)
+  proof filter_none(others, warning => warning.kind is :inseparable)
   Analysis { estimates, warnings: groups + others }
 }
 
 // An effect that's named twice still counts once.
 fn wanted_effects(picked: [Effect]) -> List<Effect> {
   claim result == all_effects.filter(effect => picked.size == 0 or picked.has(effect))
-  claim result.all_distinct(effect => effect)
 
-  proof filter_stays_distinct(all_effects, effect => picked.is_empty() or picked.has(effect))
   all_effects.filter(effect => picked.is_empty() or picked.has(effect))
-}
-
-proof fn filter_stays_distinct(effects: [Effect], keeps: fn(Effect) -> Bool) {
-  require effects.all_distinct(effect => effect)
-  claim effects.filter(keeps).all_distinct(effect => effect)
-
-  if effects.size > 0 { filter_stays_distinct(effects[..effects.size - 1], keeps) }
-}
-
-// Each picked effect is estimated from these measurements, the warnings agree with the estimates,
-// and just the right pairs are called inseparable, picked or not, with the right signs.
-pub spec fn Analysis.is_true_to(self, measurements: [Measurement], picked: [Effect]) -> Bool {
-  effects = all_effects.filter(effect => picked.size == 0 or picked.has(effect))
-  setups = measurements.map(trial => trial.setup)
-  @estimates.size == effects.size
-    and (every at, found in @estimates {
-      found.effect == effects[at] and found.is_true_to(measurements)
-    })
-    and warns_of_estimates(@warnings, @estimates)
-    and (every a in all_effects {
-      every b in all_effects {
-        if a != b {
-          calls_inseparable(@warnings, a, b) == identical_or_opposite(a, b, setups)
-        }
-      }
-    })
-    and (every warning in @warnings {
-      if warning.kind is :inseparable { has_true_signs(warning, setups) }
-    })
-}
-
-// There's one estimate for each effect that was picked, and none for any other.
-pub spec fn Analysis.has_just(self, picked: [Effect]) -> Bool {
-  @estimates.all_distinct(found => found.effect) and every effect: Effect {
-    (any found in @estimates { found.effect == effect })
-      == (all_effects.has(effect) and (picked.size == 0 or picked.has(effect)))
-  }
-}
-
-// Each estimate follows from its effect and the measurements, and so not from what was picked.
-pub spec fn Analysis.ignores_picks(self, measurements: [Measurement]) -> Bool {
-  every found in @estimates { found == estimate(found.effect, measurements) }
-}
-
-// Its `inseparable` warnings follow from the setups alone, so a fit can give the same ones.
-pub spec fn Analysis.has_whole_groups(self, measurements: [Measurement]) -> Bool {
-  @warnings.filter(warning => warning.kind is :inseparable)
-    == inseparable_groups(measurements.map(trial => trial.setup))
-}
-
-// Each of the other warnings names just the effects whose estimates show a reason for it.
-spec fn warns_of_estimates(warnings: [Warning], estimates: [Estimate]) -> Bool {
-  every effect: Effect {
-    warns_of(warnings, :never_varied, effect)
-        == (any found in estimates { found.effect == effect and found.change is none })
-      and warns_of(warnings, :partly_tangled, effect) == (any found in estimates {
-        found.effect == effect and found.partly_tangled_with.size > 0
-      })
-      and warns_of(warnings, :warm_up, effect) == (any found in estimates {
-        found.effect == effect
-          and found.high_ran_later_by is some(gap)
-          and not (-10 < gap.units < 10)
-      })
-  }
-}
-
-spec fn warns_of(warnings: [Warning], kind: WarningKind, effect: Effect) -> Bool {
-  any warning in warnings { warning.kind == kind and warning.effects.has(effect) }
 }
 
 fn estimate_warnings(estimates: [Estimate]) -> List<Warning> {
   claim every warning in result { warning.kind is not :inseparable }
-  claim warns_of_estimates(result, estimates)
+  claim warn_as_estimated(result, estimates)
 
   possible = [
     Warning {
@@ -141,4 +60,86 @@ fn estimate_warnings(estimates: [Estimate]) -> List<Warning> {
 
 fn effects_where(estimates: [Estimate], applies: fn(Estimate) -> Bool) -> List<Effect> {
   estimates.filter(applies).map(found => found.effect)
+}
+
+// All that's claimed of an analysis. Its parts say which estimates there are, what each one says,
+// what's called inseparable, and what the other warnings name.
+pub spec fn Analysis.is_true_to(self, measurements: [Measurement], picked: [Effect]) -> Bool {
+  @lists_in_order(picked)
+    and @has_true_estimates(measurements)
+    and @has_whole_groups(measurements.map(trial => trial.setup))
+    and warn_as_estimated(@warnings, @estimates)
+}
+
+// Its estimates are of the picked effects, in the usual order.
+spec fn Analysis.lists_in_order(self, picked: [Effect]) -> Bool {
+  effects = all_effects.filter(effect => picked.size == 0 or picked.has(effect))
+  @estimates.size == effects.size and every at, found in @estimates { found.effect == effects[at] }
+}
+
+// It follows that there's one estimate for each effect that was picked, and none for any other.
+pub proof fn each_pick_has_one_estimate(
+  analysis: Analysis,
+  trials: [Measurement],
+  picked: [Effect],
+) {
+  require analysis.is_true_to(trials, picked)
+  claim analysis.estimates.all_distinct(found => found.effect)
+  claim every effect: Effect {
+    (any found in analysis.estimates { found.effect == effect })
+      == (all_effects.has(effect) and (picked.size == 0 or picked.has(effect)))
+  }
+
+  filter_stays_distinct(all_effects, effect => picked.size == 0 or picked.has(effect))
+  spec effects = all_effects.filter(effect => picked.size == 0 or picked.has(effect))
+  prove every at, effect in effects { analysis.estimates[at].effect == effect }
+  prove every effect in effects {
+    any found in analysis.estimates { found.effect == effect }
+  }
+
+  prove every effect in all_effects {
+    if picked.size == 0 or picked.has(effect) { effects.has(effect) }
+  }
+}
+
+proof fn filter_stays_distinct(effects: [Effect], keeps: fn(Effect) -> Bool) {
+  require effects.all_distinct(effect => effect)
+  claim effects.filter(keeps).all_distinct(effect => effect)
+
+  if effects.size > 0 { filter_stays_distinct(effects[..effects.size - 1], keeps) }
+}
+
+// Each estimate is right. That leaves open which way a tie is rounded, so each is also just what
+// `estimate` gives, which can't depend on what else was picked.
+spec fn Analysis.has_true_estimates(self, measurements: [Measurement]) -> Bool {
+  every found in @estimates {
+    found.is_true_to(measurements) and found == estimate(found.effect, measurements)
+  }
+}
+
+// Its `inseparable` warnings are right. That leaves open their order, so they're also just what
+// `inseparable_groups` gives, whatever was picked, and a fit can be proved to give the same ones.
+spec fn Analysis.has_whole_groups(self, setups: [Setup]) -> Bool {
+  tell_of_inseparable(@warnings, setups)
+    and @warnings.filter(warning => warning.kind is :inseparable) == inseparable_groups(setups)
+}
+
+// Each of the other warnings names just the effects whose estimates show a reason for it.
+spec fn warn_as_estimated(warnings: [Warning], estimates: [Estimate]) -> Bool {
+  every effect: Effect {
+    warns_of(warnings, :never_varied, effect)
+        == (any found in estimates { found.effect == effect and found.change is none })
+      and warns_of(warnings, :partly_tangled, effect) == (any found in estimates {
+        found.effect == effect and found.partly_tangled_with.size > 0
+      })
+      and warns_of(warnings, :warm_up, effect) == (any found in estimates {
+        found.effect == effect
+          and found.high_ran_later_by is some(gap)
+          and not (-10 < gap.units < 10)
+      })
+  }
+}
+
+spec fn warns_of(warnings: [Warning], kind: WarningKind, effect: Effect) -> Bool {
+  any warning in warnings { warning.kind == kind and warning.effects.has(effect) }
 }

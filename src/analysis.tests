@@ -1,6 +1,6 @@
 import ./designs { foldover, measured, mixed, one_at_a_time, screening, twelve_trials }
 import ./estimates { Tenths }
-import ./trials { Plan, Setup }
+import ./trials { Plan }
 
 fn warnings_of(plan: Str, kind: WarningKind) -> List<Warning> {
   analyze(measured(plan, (_, _) => 400)).warnings.filter(warning => warning.kind == kind)

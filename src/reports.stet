@@ -5,7 +5,7 @@ import server/http { Request, SignedIn }
 import server/private_rows
 import server/verbs { Verbs }
 import ./access { Viewer }
-import ./analysis { Analysis, analyze }
+import ./analysis { Analysis, analyze, each_pick_has_one_estimate }
 import ./contest { Contest, Night }
 import ./effects { Effect, all_effects }
 import ./picks
@@ -41,9 +41,6 @@ pub fn report(state: State, viewer: Viewer, id: Str, asked: [Night], picked: [Ef
   }
 
   claim if succeeds { result.analysis.is_true_to(result.measurements, picked) }
-  claim if succeeds { result.analysis.has_just(picked) }
-  claim if succeeds { result.analysis.ignores_picks(result.measurements) }
-  claim if succeeds { result.analysis.has_whole_groups(result.measurements) }
 
   entered = viewer.entered_contest(state, id)
   if asked.any(night => night > entered.nights_run) {
@@ -79,6 +76,8 @@ pub fn picking_changes_no_estimate(
 
   full = report(state, viewer, id, nights, [])
   trimmed = report(state, viewer, id, nights, picked)
+  proof each_pick_has_one_estimate(full.analysis, full.measurements, [])
+  proof each_pick_has_one_estimate(trimmed.analysis, trimmed.measurements, picked)
   prove every found in trimmed.analysis.estimates { all_effects.has(found.effect) }
 
   proof_only(
@@ -89,11 +88,6 @@ pub fn picking_changes_no_estimate(
 }
 
 fn report_on(runs: [(Night, List<Measurement>)], picked: [Effect]) -> Report {
-  claim result.analysis.is_true_to(result.measurements, picked)
-  claim result.analysis.has_just(picked)
-  claim result.analysis.ignores_picks(result.measurements)
-  claim result.analysis.has_whole_groups(result.measurements)
-
   nights = runs.filter(((_, trials)) => not trials.is_empty()).map(((night, _)) => night)
   measurements = runs.flat_map(((_, trials)) => trials)
   Report { nights, measurements, analysis: analyze(measurements, picked) }

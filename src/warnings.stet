@@ -16,17 +16,8 @@ pub data Warning { kind: WarningKind, effects: List<Effect>, message: Text }
 
 // Gives one warning for each group of effects that these trials can't tell apart.
 pub fn inseparable_groups(setups: [Setup]) -> List<Warning> {
-  claim every warning in result {
-    warning.kind is :inseparable and has_true_signs(warning, setups)
-  }
-
-  claim every a in all_effects {
-    every b in all_effects {
-      if a != b {
-        calls_inseparable(result, a, b) == identical_or_opposite(a, b, setups)
-      }
-    }
-  }
+  claim every warning in result { warning.kind is :inseparable }
+  claim tell_of_inseparable(result, setups)
 
   var warnings = List<Warning>()
   for done, effect in all_effects {
@@ -85,14 +76,28 @@ fn describe(chain: [SignedEffect]) -> Text {
   "These trials can't tell these apart: {sides.join(" = ")}."
 }
 
-pub spec fn calls_inseparable(warnings: [Warning], a: Effect, b: Effect) -> Bool {
+// Just the right pairs are called inseparable, and each warning that says so has the right signs.
+pub spec fn tell_of_inseparable(warnings: [Warning], setups: [Setup]) -> Bool {
+  (every a in all_effects {
+    every b in all_effects {
+      if a != b {
+        calls_inseparable(warnings, a, b) == identical_or_opposite(a, b, setups)
+      }
+    }
+  })
+    and every warning in warnings {
+      if warning.kind is :inseparable { has_true_signs(warning, setups) }
+    }
+}
+
+spec fn calls_inseparable(warnings: [Warning], a: Effect, b: Effect) -> Bool {
   any warning in warnings {
     warning.kind is :inseparable and warning.effects.has(a) and warning.effects.has(b)
   }
 }
 
 // The warning's message is an equation between its effects that held in every trial.
-pub spec fn has_true_signs(warning: Warning, setups: [Setup]) -> Bool {
+spec fn has_true_signs(warning: Warning, setups: [Setup]) -> Bool {
   any chain: List<SignedEffect> {
     is_true_chain(chain, warning.effects, setups) and warning.message == describe(chain)
   }
