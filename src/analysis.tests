@@ -1,5 +1,5 @@
 import ./designs { foldover, measured, mixed, one_at_a_time, screening, twelve_trials }
-import ./estimates { Tenths }
+import ./fractions { Tenths }
 import ./trials { Plan }
 
 fn warnings_of(plan: Str, kind: WarningKind) -> List<Warning> {

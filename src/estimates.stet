@@ -1,9 +1,8 @@
 // What a set of measurements says about one effect.
 import json { Json }
 import ./effects { Effect, all_effects, are_inseparable, identical_or_opposite, sign }
+import ./fractions { SmallFraction, Tenths, is_nearest_tenth }
 import ./trials { Measurement }
-
-pub type Tenths = Decimal(1)
 
 pub data Estimate {
   effect: Effect,
@@ -58,18 +57,6 @@ fn is_partly_tangled(effect: Effect, other: Effect, measurements: [Measurement])
     and not are_inseparable(effect, other, measurements.map(trial => trial.setup))
 }
 
-data Fraction { numerator: Int, denominator: Int } where denominator > 0
-
-fn Fraction.rounded(self) -> Tenths {
-  claim is_nearest_tenth(result, @numerator, @denominator)
-
-  Tenths.units(10 * @numerator).div(@denominator, :half_even)
-}
-
-spec fn is_nearest_tenth(tenths: Tenths, numerator: Int, denominator: Int) -> Bool {
-  -denominator <= 2 * (tenths.units * denominator - 10 * numerator) <= denominator
-}
-
 fn rounded_contrast(
   effect: Effect,
   measurements: [Measurement],
@@ -85,11 +72,11 @@ fn contrast(
   effect: Effect,
   measurements: [Measurement],
   value: fn(Measurement) -> Int,
-) -> Fraction? {
+) -> SmallFraction? {
   high = measurements.filter(trial => effect.is_high(trial.setup))
   low = measurements.filter(trial => not effect.is_high(trial.setup))
   if high.is_empty() or low.is_empty() { return none }
-  Fraction {
+  SmallFraction {
     numerator: high.sum(value) * low.size - low.sum(value) * high.size,
     denominator: high.size * low.size,
   }

@@ -2,8 +2,7 @@
 import json { Json }
 import ./contest { Night }
 import ./effects { Effect, all_effects, are_inseparable, identical_or_opposite, sign }
-import ./estimates { Tenths }
-import ./fractions { Fraction }
+import ./fractions { Fraction, Tenths }
 import ./least_squares { Row, Solution, is_least_squares }
 import ./matrices { unit }
 import ./trials { Measurement, Setup, Slot, all_setups, trials_per_night }

@@ -1,7 +1,25 @@
 // Exact numbers, which are only rounded to be shown.
 import big { Integer }
-import ./estimates { Tenths }
 
+// Every figure that a team is shown has one decimal place.
+pub type Tenths = Decimal(1)
+
+// No other tenth is nearer to the fraction. Both kinds of fraction are proved to round this way.
+pub spec fn is_nearest_tenth(tenths: Tenths, numerator: Int, denominator: Int) -> Bool {
+  -denominator <= 2 * (tenths.units * denominator - 10 * numerator) <= denominator
+}
+
+// A report's fractions fit in an Int, and it makes hundreds of them. Unlike a Fraction, one of
+// these allocates nothing, which is the only reason for having both.
+pub data SmallFraction { numerator: Int, denominator: Int } where denominator > 0
+
+pub fn SmallFraction.rounded(self) -> Tenths {
+  claim is_nearest_tenth(result, @numerator, @denominator)
+
+  Tenths.units(10 * @numerator).div(@denominator, :half_even)
+}
+
+// A fit's fractions come from inverting a matrix, and run to dozens of digits.
 pub data Fraction { numerator: Integer, denominator: Integer }
   where not denominator.negative and not denominator.is_zero()
 
@@ -19,10 +37,8 @@ pub fn Fraction.rounded(self) -> Tenths {
   Tenths.units(tenths else panic("a figure is under 10^17 nm"))
 }
 
-// No other tenth is nearer.
 pub spec fn Fraction.rounds_to(self, tenths: Tenths) -> Bool {
-  error = tenths.units * @denominator.value() - 10 * @numerator.value()
-  -@denominator.value() <= 2 * error <= @denominator.value()
+  is_nearest_tenth(tenths, @numerator.value(), @denominator.value())
 }
 
 pub fn Fraction.rounded_root(self) -> Tenths {

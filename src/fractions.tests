@@ -7,7 +7,16 @@ test "a fraction goes to the nearest tenth, and from halfway to the even one" {
   expect fraction(1, 4).rounded() == 0.2 and fraction(-3, 4).rounded() == -0.8
 }
 
-test "so does a square root" {
+test "both kinds of fraction round alike, even from halfway" {
+  for denominator in 1..=40 {
+    for numerator in -80..=80 {
+      expect SmallFraction { numerator, denominator }.rounded()
+        == fraction(numerator, denominator).rounded()
+    }
+  }
+}
+
+test "a square root is rounded in the same way" {
   expect fraction(0, 7).rounded_root() == 0.0 and fraction(20, 1).rounded_root() == 4.5
   expect fraction(1, 16).rounded_root() == 0.2 and fraction(9, 16).rounded_root() == 0.8
   expect fraction(1_000_001, 16_000_000).rounded_root() == 0.3
