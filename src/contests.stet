@@ -94,12 +94,19 @@ fn enter(caller: SignedIn<Text>, request: Request, id: Str, new: NewTeam) -> Res
   database.write(request, caller, (state, tx) => {
     contest = access.writer_for(tx).contest_to_enter(state, id)
     contest.check_not_over()
-    wanted = as_read(new.name)
-    if state.teams.all().under(id).values().any(rival => as_read(rival.name) == wanted) {
+    if is_name_taken(state, id, new.name) {
       fail error.conflict("Another team has that name.", code: "name_taken")
     }
 
     state.teams.insert((id, tx.user_id), Team { name: new.name })
     Created(view(state, id, contest)).respond()
   })
+}
+
+// The unique index in `TeamIndexes` isn't enough here. It has to allow the names that are already
+// saved, so it lets through one that differs from a rival's only in spacing or invisible
+// characters.
+fn is_name_taken(state: State, id: Str, name: Str) -> Bool {
+  wanted = as_read(name)
+  state.teams.all().under(id).values().any(rival => as_read(rival.name) == wanted)
 }

@@ -27,6 +27,10 @@ pub TeamIndexes is store.Indexes<(Text, Text), Team> {
   fn add_keys(edit self, key: (Text, Text), team: Team) {
     (contest_id, account_id) = key
     @account.add(account_id)
+
+    // This keeps two teams from sharing a name whichever route saves them, and the results rely on
+    // that. New names face a stricter test, `contests.is_name_taken`. The index can't use that one,
+    // since the server wouldn't start on names that were saved before there was such a test.
     @name.add_unique((contest_id, unicode.name_key(team.name)))
   }
 }
