@@ -1,4 +1,4 @@
-// The stored data, and the rules that every change to it follows.
+// The stored data. rules.stet has each table's rules, which every change follows.
 import unicode
 import server/private_rows { Private }
 import server/saved_state { Tx }
@@ -8,9 +8,7 @@ import ./grinder { Grinder }
 import ./production { Results }
 import ./trials { Measurement, Plan, Setup, follows_plan }
 
-const max_contests_per_host = 1_000
-const max_entries_per_account = 1_000
-const max_teams_per_contest = 100
+part rules
 
 pub data ContestIndexes { host: store.Index<Text>, shifts: store.Due }
 
@@ -64,198 +62,24 @@ pub State is saved_state.Stored {
   keeps_members = true
 
   fn rules(before: State, after: State, edit tx: Tx) {
-    // A new table won't compile until it's listed here.
-    State { contests, teams, plans, runs, grinders, choices, results } = after
+    // A new table won't compile until it's listed here. Give it its rules too.
+    State { teams: _, plans: _, runs: _, choices: _, contests: _, grinders: _, results: _ } = after
 
-    same_terms = contests.all_changes(before.contests, (id, earlier, later) => {
-      contest = later else return false
-      original = earlier else return contest.host_id == tx.user_id and grinders.has(id)
-      contest.host_id == original.host_id and contest.nights == original.nights
-    })
+    team_rules(before, after, edit tx)
+    plan_rules(before, after, edit tx)
+    run_rules(before, after, edit tx)
+    choice_rules(before, after, edit tx)
+    contest_rules(before, after, edit tx)
+    grinder_rules(before, after, edit tx)
+    result_rules(before, after, edit tx)
 
-    kept_same_terms =
-      tx.keeps_rule("a contest keeps the host and the nights it began with", same_terms)
-    proved require kept_same_terms
-
-    own_entry = teams.all_changes(before.teams, ((id, team_id), earlier, _) => {
-      earlier is none and team_id == tx.user_id and contests.get(id)?.is_over == false
-    })
-
-    kept_own_entry = tx.keeps_rule("a team enters itself before the end, and stays", own_entry)
-    proved require kept_own_entry
-
-    own_plans = plans.all_changes(before.plans, ((id, team_id, _), _, plan) => {
-      team_id == tx.user_id and teams.has((id, team_id)) and (plan?.owner else team_id) == team_id
-    })
-
-    kept_own_plans = tx.keeps_rule("only a team changes its plans", own_plans)
-    proved require kept_own_plans
-
-    in_time = plans.all_changes(before.plans, ((id, _, night), _, _) => {
-      before.contests.get(id) is some(contest)
-        and night > contest.nights_run
-        and night > after.nights_run(id)
-    })
-
-    kept_in_time = tx.keeps_rule("a plan is fixed once its night has run", in_time)
-    proved require kept_in_time
-
-    is_final = runs.all_old_rows(before.runs, _ => false)
-      and grinders.all_old_rows(before.grinders, _ => false)
-      and results.all_old_rows(before.results, _ => false)
-    kept_is_final = tx.keeps_rule("grinders and their results never change", is_final)
-    proved require kept_is_final
-
-    as_planned = runs.all_changes(before.runs, (key, _, run) => {
-      reader = private_rows.read_as(key.1)
-      run?.read(reader) is some(trials)
-        and before.plans.get(key)?.read(reader) is some(plan)
-        and follows_plan(trials, plan)
-    })
-
-    kept_as_planned = tx.keeps_rule("a team's trials are just its plan, in order", as_planned)
-    proved require kept_as_planned
-
-    same_grinder = runs.all_changes(before.runs, ((id, team_id, _), _, run) => {
-      run?.read(private_rows.read_as(team_id)) is some(trials)
-        and grinders.get(id) is some(machine)
-        and machine.explains(trials)
-    })
-
-    kept_same_grinder =
-      tx.keeps_rule("every team's trials run on the contest's grinder", same_grinder)
-    proved require kept_same_grinder
-
-    in_turn = runs.all_changes(before.runs, ((id, _, night), _, _) => {
-      night == before.nights_run(id) + 1 and night == after.nights_run(id)
-    })
-
-    kept_in_turn = tx.keeps_rule("trials run only on the night that passes", in_turn)
-    proved require kept_in_turn
-
-    all_run = contests.all_changes(before.contests, (id, _, _) => {
-      night = after.nights_run(id)
-      night <= before.nights_run(id)
-        or (night == before.nights_run(id) + 1 and after.has_run_every_plan(id, night))
-    })
-
-    kept_all_run = tx.keeps_rule("nights pass one by one, and each runs every plan", all_run)
-    proved require kept_all_run
-
-    moves_on = contests.all_changes(before.contests, (_, earlier, later) => {
-      later is some(contest)
-        and contest.nights_run >= (earlier?.nights_run else 0)
-        and earlier?.is_over != true
-    })
-
-    kept_moves_on = tx.keeps_rule("a shift that has run stays run", moves_on)
-    proved require kept_moves_on
-
-    on_time = contests.all_changes(before.contests, (_, earlier, later) => {
-      contest = later else return false
-      original = earlier else return contest.nights_run == 0
-      may_move_on(original, contest, tx.user_id, tx.now)
-    })
-
-    kept_on_time = tx.keeps_rule("only its host or its clock runs a contest", on_time)
-    proved require kept_on_time
-
-    own_choice = choices.all_changes(before.choices, ((id, team_id), _, choice) => {
-      team_id == tx.user_id
-        and teams.has((id, team_id))
-        and (choice?.owner else team_id) == team_id
-        and before.contests.get(id)?.is_over == false
-    })
-
-    kept_own_choice = tx.keeps_rule("only a team changes its choice, until the end", own_choice)
-    proved require kept_own_choice
-
-    at_the_end =
-      results.all_changes(before.results, (id, _, _) => contests.get(id)?.is_over == true)
-    kept_at_the_end = tx.keeps_rule("results wait until the contest is over", at_the_end)
-    proved require kept_at_the_end
-
-    has_results = contests.all_changes(
-      before.contests,
-      (id, _, later) => later?.is_over != true or results.has(id),
-    )
-    kept_has_results = tx.keeps_rule("a contest ends with its results", has_results)
-    proved require kept_has_results
-
-    as_chosen = results.all_changes(
-      before.results,
-      (id, _, saved) => saved is some(scores) and after.lists_every_team(id, scores),
-    )
-    kept_as_chosen = tx.keeps_rule("each team is scored on its own choice", as_chosen)
-    proved require kept_as_chosen
-
-    as_ground = results.all_changes(before.results, (id, _, saved) => {
-      saved is some(scores) and grinders.get(id) is some(machine) and scores.agree_with(machine)
-    })
-
-    kept_as_ground = tx.keeps_rule("results come from the contest's grinder", as_ground)
-    proved require kept_as_ground
-
-    tx.guard_rule(
-      "a host's contests are limited",
-      contests.count_by(it => it.host, tx.user_id) <= max_contests_per_host,
-      message: "You host too many contests.",
-    )
-    tx.guard_rule(
-      "an account's entries are limited",
-      teams.count_by(it => it.account, tx.user_id) <= max_entries_per_account,
-      message: "You've entered too many contests.",
-    )
-    tx.guard_rule(
-      "a contest's teams are limited",
-      teams.all_changes(
-        before.teams,
-        ((id, _), _, _) => teams.count_under(id) <= max_teams_per_contest,
-      ),
-      message: "This contest is full.",
-    )
-
-    // These are proved of every change too, though nothing checks them as the server runs.
+    // This one spans the tables. It's proved of every change, though nothing checks it as the
+    // server runs. The proofs in the calls above only reach the routes if this function has one of
+    // its own.
     if not tx.skips_proof {
-      proved require every id: Text {
-        if before.results.row(id) is none and results.row(id) is some(scores) {
-          grinders.row(id) is some(machine) and scores.count_a_day_on(machine)
-        }
-      }
-
       proved require if before.has_run_just_its_plans() { after.has_run_just_its_plans() }
     }
   }
-}
-
-// A contest with no clock is its host's to run. One that has a clock changes only by running a
-// shift that's due, and its next comes a day after that one.
-fn may_move_on(earlier: Contest, later: Contest, user_id: Str, now: Moment) -> Bool {
-  due = earlier.next_shift else return user_id == earlier.host_id and later.next_shift is none
-  due <= now
-    and if earlier.nights_run < earlier.nights {
-      later.nights_run == earlier.nights_run + 1 and later.next_shift == due + 24h
-    } else {
-      later.is_over
-    }
-}
-
-fn State.nights_run(self, id: Str) -> Int { @contests.get(id)?.nights_run else 0 }
-
-fn State.has_run_every_plan(self, id: Str, night: Int) -> Bool {
-  @teams.keys_in(:under(id)).all(((_, team_id)) => {
-    @runs.has((id, team_id, night)) or not @plans.has((id, team_id, night))
-  })
-}
-
-// The results have one line for each team, with the setup that it chose, or as unscored if it
-// chose none. No two teams of a contest have the same name.
-fn State.lists_every_team(self, id: Str, results: Results) -> Bool {
-  team_keys = @teams.keys_in(:under(id))
-  results.standings.size + results.unscored_teams.size == team_keys.size and team_keys.all(key => {
-    choice = @choices.get(key)?.read(private_rows.read_as(key.1))
-    @teams.get(key) is some(team) and results.lists(team.name, choice)
-  })
 }
 
 // Every plan for a night that has passed was run as it was submitted, and nothing else was run.

@@ -1,4 +1,4 @@
-// These tests break each rule in `State.rules` on purpose. The routes never do, so nothing else
+// These tests break each rule in rules.stet on purpose. The routes never do, so nothing else
 // would notice if a rule were weakened or removed.
 import random
 import ./designs { measured, setup, setups }
@@ -9,20 +9,23 @@ const march = Contest { name: "March", host_id: "host", nights: 2 }
 const finished = Contest { ..march, nights_run: 2, is_over: true }
 const machine = Grinder { causes: [], warming: 5 }
 
-const same_terms = "a contest keeps the host and the nights it began with"
+// The rules, under the names and in the order that rules.stet has them.
 const own_entry = "a team enters itself before the end, and stays"
 const own_plans = "only a team changes its plans"
 const plan_is_fixed = "a plan is fixed once its night has run"
+const run_is_final = "measurements never change"
 const as_planned = "a team's trials are just its plan, in order"
 const same_grinder = "every team's trials run on the contest's grinder"
-const in_turn = "trials run only on the night that passes"
-const all_run = "nights pass one by one, and each runs every plan"
-const is_final = "grinders and their results never change"
-const stays_run = "a shift that has run stays run"
-const on_time = "only its host or its clock runs a contest"
+const on_its_night = "trials run only on the night that passes"
 const own_choice = "only a team changes its choice, until the end"
-const at_the_end = "results wait until the contest is over"
-const has_results = "a contest ends with its results"
+const same_host_and_nights = "a contest keeps the host and the nights it began with"
+const runs_every_plan = "nights pass one by one, and each runs every plan"
+const stays_run = "a shift that has run stays run"
+const by_host_or_clock = "only its host or its clock runs a contest"
+const ends_with_results = "a contest ends with its results"
+const grinder_is_final = "a grinder never changes"
+const results_are_final = "results never change"
+const wait_for_the_end = "results wait until the contest is over"
 const as_chosen = "each team is scored on its own choice"
 const as_ground = "results come from the contest's grinder"
 
@@ -83,8 +86,9 @@ fn with_two_teams() -> State {
 
 test "a contest begins with its own host and a grinder" {
   expect State {}.allows("host", state => state.add_contest("march"))
-  expect State {}.refusal("red", state => state.add_contest("march")) == same_terms
-  expect State {}.refusal("host", state => state.contests.put("march", march)) == same_terms
+  expect State {}.refusal("red", state => state.add_contest("march")) == same_host_and_nights
+  expect State {}.refusal("host", state => state.contests.put("march", march))
+    == same_host_and_nights
 }
 
 test "a contest keeps its host and its nights, and is never removed" {
@@ -95,8 +99,9 @@ test "a contest keeps its host and its nights, and is never removed" {
     Contest { ..march, nights: 3 },
   )
   user_id = each("host", "red", "")
-  expect before.refusal(user_id, state => state.contests.put("march", changed)) == same_terms
-  expect before.refusal(user_id, state => state.contests.remove("march")) == same_terms
+  expect before.refusal(user_id, state => state.contests.put("march", changed))
+    == same_host_and_nights
+  expect before.refusal(user_id, state => state.contests.remove("march")) == same_host_and_nights
 }
 
 test "a team enters itself, in a contest that's under way" {
@@ -190,17 +195,17 @@ test "measurements are within 24 nm of what the contest's own grinder gives" {
 test "trials run only on the night that passes" {
   var before = with_two_teams()
   for night in [1, 2] { before.add_plan("red", night) }
-  expect before.refusal("red", state => state.add_run("red", two_trials)) == in_turn
-  expect before.refusal_of_run("red", two_trials, night: 2) == in_turn
+  expect before.refusal("red", state => state.add_run("red", two_trials)) == on_its_night
+  expect before.refusal_of_run("red", two_trials, night: 2) == on_its_night
   before.pass_night(1)
-  expect before.refusal("host", state => state.add_run("red", two_trials)) == in_turn
+  expect before.refusal("host", state => state.add_run("red", two_trials)) == on_its_night
 }
 
 test "a night that passes runs every plan for it" {
   var before = with_two_teams()
   for team_id in ["red", "blue"] { before.add_plan(team_id, 1, owner: team_id) }
-  expect before.refusal("host", state => state.pass_night(1)) == all_run
-  expect before.refusal_of_run(each("red", "blue"), two_trials) == all_run
+  expect before.refusal("host", state => state.pass_night(1)) == runs_every_plan
+  expect before.refusal_of_run(each("red", "blue"), two_trials) == runs_every_plan
   expect before.allows("host", state => {
     for team_id in ["red", "blue"] { state.add_run(team_id, two_trials) }
     state.pass_night(1)
@@ -211,7 +216,7 @@ test "a night with no plans passes, but none is skipped" {
   var before = with_two_teams()
   expect before.allows("host", state => state.pass_night(1))
   before.add_plan("red", 1)
-  expect before.refusal("host", state => state.pass_night(2)) == all_run
+  expect before.refusal("host", state => state.pass_night(2)) == runs_every_plan
 }
 
 test "grinders and measurements never change" {
@@ -220,24 +225,24 @@ test "grinders and measurements never change" {
   before.add_run("red", two_trials)
   before.pass_night(1)
   expect before.refusal("host", state => state.add_run("red", two_trials, roughness: 501))
-    == is_final
-  expect before.refusal("host", state => state.runs.remove(("march", "red", 1))) == is_final
-  expect before.refusal("host", state => state.grinders.remove("march")) == is_final
+    == run_is_final
+  expect before.refusal("host", state => state.runs.remove(("march", "red", 1))) == run_is_final
+  expect before.refusal("host", state => state.grinders.remove("march")) == grinder_is_final
   other = Grinder { ..machine, warming: 6 }
-  expect before.refusal("host", state => state.grinders.put("march", other)) == is_final
+  expect before.refusal("host", state => state.grinders.put("march", other)) == grinder_is_final
 }
 
 test "only its host runs a contest that has no clock, from its first night" {
   before = with_two_teams()
-  expect before.refusal(each("red", ""), state => state.pass_night(1)) == on_time
+  expect before.refusal(each("red", ""), state => state.pass_night(1)) == by_host_or_clock
   timed = Contest { ..march, next_shift: Moment.epoch() }
-  expect before.refusal("host", state => state.contests.put("march", timed)) == on_time
+  expect before.refusal("host", state => state.contests.put("march", timed)) == by_host_or_clock
   refusal = State {}.refusal("host", state => {
     state.add_contest("march")
     state.pass_night(1)
   })
 
-  expect refusal == on_time
+  expect refusal == by_host_or_clock
 }
 
 // These tests make their changes at the epoch.
@@ -254,14 +259,14 @@ fn refusal_of_move(earlier: Contest, later: Contest) -> Text? {
 test "by the clock, a night runs once it's due, and the next is due a day after it was" {
   expect refusal_of_move(by_clock(0, 0s), by_clock(1, 24h)) is none
   expect refusal_of_move(by_clock(1, -2h), by_clock(2, 22h)) is none
-  expect refusal_of_move(by_clock(0, 1ms), by_clock(1, 24h + 1ms)) == on_time
+  expect refusal_of_move(by_clock(0, 1ms), by_clock(1, 24h + 1ms)) == by_host_or_clock
   for later in [
     by_clock(1, 24h),
     by_clock(1, 1s),
     by_clock(0, 22h),
     Contest { ..march, nights_run: 1 },
   ] {
-    expect refusal_of_move(by_clock(0, -2h), later) == on_time
+    expect refusal_of_move(by_clock(0, -2h), later) == by_host_or_clock
   }
 }
 
@@ -310,11 +315,11 @@ fn State.end_with(edit self, take results: Results) {
 test "a contest ends and gets its results together, and then both are final" {
   var before = before_production()
   results = results_of(true_choices, ["green"])
-  expect before.refusal("host", state => state.results.put("march", results)) == at_the_end
-  expect before.refusal("host", state => state.contests.put("march", finished)) == has_results
+  expect before.refusal("host", state => state.results.put("march", results)) == wait_for_the_end
+  expect before.refusal("host", state => state.contests.put("march", finished)) == ends_with_results
   expect before.allows("host", state => state.end_with(results))
   before.end_with(results)
-  expect before.refusal("host", state => state.results.remove("march")) == is_final
+  expect before.refusal("host", state => state.results.remove("march")) == results_are_final
   reopened = Contest { ..finished, is_over: false }
   expect before.refusal("host", state => state.contests.put("march", reopened)) == stays_run
 }
@@ -324,8 +329,8 @@ test "by the clock, the production day waits until it's due, and can't be put of
   due_in = each(0ms, 1ms)
   before.contests.put("march", by_clock(2, due_in))
   expect before.refusal("host", state => state.end_with(results_of(true_choices, ["green"])))
-    == if due_in == 0ms { none } else { some(on_time) }
-  expect refusal_of_move(by_clock(2, due_in), by_clock(2, 24h)) == on_time
+    == if due_in == 0ms { none } else { some(by_host_or_clock) }
+  expect refusal_of_move(by_clock(2, due_in), by_clock(2, 24h)) == by_host_or_clock
 }
 
 test "the results list each team once, with its own choice" {
