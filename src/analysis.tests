@@ -106,14 +106,14 @@ test "no effect is in two groups" (measurements: List<Measurement>) {
   expect all_effects.all(effect => groups.count(group => group.effects.has(effect)) <= 1)
 }
 
-fn named(names: Str) -> List<Effect> {
+fn effects_named(names: Str) -> List<Effect> {
   names.words().map(name => Effect.read(name) else panic("that isn't an effect"))
 }
 
 // Returns the analysis of the mixed plan, with these effects picked.
 fn mixed_night(names: Str) -> Analysis {
   values = [480, 520, 470, 530, 490, 510, 540, 500]
-  analyze(measured(mixed, (_, slot) => values[slot - 1]), named(names))
+  analyze(measured(mixed, (_, slot) => values[slot - 1]), effects_named(names))
 }
 
 fn Analysis.figures(self) -> List<(Text, Tenths?, Tenths?)> {
@@ -127,7 +127,8 @@ fn Analysis.warned(self) -> List<Text> {
 test "picked effects come in the usual order, and the warnings name only them" {
   trimmed = mixed_night("feed_rate wheel_speed")
   expect trimmed.figures() == [("wheel_speed", -40.0, -0.5), ("feed_rate", -20.0, -3.0)]
-  expect trimmed.estimates[1].partly_tangled_with == named("work_speed work_speed*feed_rate")
+  expect trimmed.estimates[1].partly_tangled_with
+    == effects_named("work_speed work_speed*feed_rate")
   expect trimmed.warned() == ["partly_tangled: wheel_speed feed_rate", "warm_up: feed_rate"]
   expect trimmed.warnings.map(warning => warning.message)
     == mixed_night("").warnings.map(warning => warning.message)
@@ -147,7 +148,7 @@ test "picking a pair doesn't pick its settings" {
 }
 
 test "picking one effect doesn't hide what it's inseparable from" {
-  trimmed = analyze(measured(screening, (_, _) => 400), named("wheel_speed"))
+  trimmed = analyze(measured(screening, (_, _) => 400), effects_named("wheel_speed"))
   expect trimmed.warned()[0]
     == "inseparable: wheel_speed work_speed*depth_of_cut feed_rate*coolant_flow dress_lead*spark_out"
   expect trimmed.warnings[..7] == warnings_of(screening, :inseparable)

@@ -6,8 +6,10 @@ import server/saved_state
 import server/scenarios { anonymous, kill, start }
 import ./accounts
 import ./main
-import ./production { Results }
-import ./scenes { choose, new_team, sign_up, start_contest, submit, with_server }
+import ./scenes {
+  choose, enter_as, finish_contest, name_body, new_team, play_night, sign_up, start_contest, submit,
+  with_server,
+}
 
 test "a contest lasts a month, unless its host asks for fewer nights" with scenarios {
   with_server(() => {
@@ -27,7 +29,7 @@ test "only its host and its teams see a contest" with scenarios {
     (host, stranger) = (sign_up("host"), sign_up("stranger"))
     contest = start_contest(host, nights: 2)
     red = new_team(contest, "red")
-    expect host.post("{contest}/teams", `{"name":"blue"}`).status() == 201
+    expect enter_as(host, contest, "blue").status() == 201
     for client in [host, red] {
       expect client.get(contest).json_at("teams") == `["blue","red"]`
       expect client.get("/contests").int_at("contests.size") == 1
@@ -42,7 +44,7 @@ test "an account's contests are listed once each, by name, with capitals first" 
   with_server(() => {
     host = sign_up("host")
     contests = ["b", "a", "C"].map(name => start_contest(host, nights: 1, name: name))
-    expect host.post("{contests[0]}/teams", named("Red")).status() == 201
+    expect enter_as(host, contests[0], "Red").status() == 201
     listed = json.decode<ContestList>(host.get("/contests").body).contests
     expect listed.map(contest => contest.name) == ["C", "a", "b"]
   })
@@ -52,9 +54,9 @@ test "a team enters once, under a name of its own" with scenarios {
   with_server(() => {
     contest = start_contest(sign_up("host"), nights: 2)
     (red, blue) = (new_team(contest, "red"), sign_up("blue"))
-    expect red.post("{contest}/teams", `{"name":"pink"}`).text_at("error") == "already_entered"
-    expect blue.post("{contest}/teams", `{"name":" RED"}`).text_at("error") == "name_taken"
-    expect blue.post("/contests/unknown/teams", `{"name":"blue"}`).status() == 404
+    expect enter_as(red, contest, "pink").text_at("error") == "already_entered"
+    expect enter_as(blue, contest, " RED").text_at("error") == "name_taken"
+    expect enter_as(blue, "/contests/unknown", "blue").status() == 404
   })
 }
 
@@ -64,12 +66,12 @@ test "after the production day, a second entry, a plan and a new team each get t
     host = sign_up("host")
     contest = start_contest(host, nights: 1)
     red = new_team(contest, "Red")
-    expect host.post("{contest}/nights/1/run", "").status() == 204
-    expect host.post("{contest}/production-day", "").status() == 204
+    play_night(host, contest, 1, [])
+    _ = finish_contest(host, contest)
     for (refusal, code) in [
-      (red.post("{contest}/teams", named("Pink")), "already_entered"),
+      (enter_as(red, contest, "Pink"), "already_entered"),
       (submit(red, contest, 1, "+++++++"), "night_has_run"),
-      (sign_up("late").post("{contest}/teams", named("Red")), "contest_over"),
+      (enter_as(sign_up("late"), contest, "Red"), "contest_over"),
     ] {
       expect refusal.status() == 409 and refusal.text_at("error") == code
     }
@@ -82,8 +84,8 @@ test "a name has at most 80 characters, however many bytes they take" with scena
     contest = start_contest(host, nights: 1)
     for (length, status) in [(81, 400), (80, 201)] {
       name = "\u{e9}".repeat(length)
-      expect host.post("{contest}/teams", named(name)).status() == status
-      expect host.post("/contests", named(name)).status() == status
+      expect enter_as(host, contest, name).status() == status
+      expect host.post("/contests", name_body(name)).status() == status
     }
   })
 }
@@ -93,9 +95,11 @@ test "a name can't be invisible, or differ from a rival's only in what's invisib
     host = sign_up("host")
     contest = start_contest(host, nights: 2)
     _ = new_team(contest, "red")
+
+    // This one is sent as a JSON escape.
     expect host.post("{contest}/teams", `{"name":"red\u200b"}`).status() == 409
-    expect host.post("{contest}/teams", `{"name":"\u00ad"}`).status() == 400
-    expect host.post("/contests", `{"name":"\u00ad"}`).status() == 400
+    expect enter_as(host, contest, "\u{ad}").status() == 400
+    expect host.post("/contests", name_body("\u{ad}")).status() == 400
   })
 }
 
@@ -106,22 +110,20 @@ test "a name can't hide behind a blank Braille cell, a format character or a cha
     contest = start_contest(host, nights: 1)
     for name in ["Red", "Red Team"] { _ = new_team(contest, name) }
     for name in ["\u{2800}", "\u{fff9}", "\u{2800} \u{2800}", "\u{202e}deR", "\u{2067}Blue"] {
-      expect host.post("{contest}/teams", named(name)).status() == 400
-      expect host.post("/contests", named(name)).status() == 400
+      expect enter_as(host, contest, name).status() == 400
+      expect host.post("/contests", name_body(name)).status() == 400
     }
 
     for name in ["Red\u{2800}", "Red\u{fff9}", "Red\u{2800}Team"] {
-      refusal = host.post("{contest}/teams", named(name))
+      refusal = enter_as(host, contest, name)
       expect refusal.status() == 409 and refusal.text_at("error") == "name_taken"
     }
 
     for at, name in ["שלום", "\u{2817}\u{2811}\u{2819}", "Ｒｅｄ"] {
-      expect sign_up("team{at}").post("{contest}/teams", named(name)).status() == 201
+      expect enter_as(sign_up("team{at}"), contest, name).status() == 201
     }
   })
 }
-
-fn named(name: Str) -> Text { json.object().put("name", name).finish() }
 
 // Returns the character at this position among those that have a Unicode property, counting round.
 fn char_with(property: Str, position: u16) -> Char {
@@ -188,7 +190,7 @@ test "a name is taken or blank just when it reads that way" (
     host = sign_up("host")
     contest = start_contest(host, nights: 1)
     _ = new_team(contest, "red")
-    expect sign_up("rival").post("{contest}/teams", `{"name":"Café Crew"}`).status() == 201
+    expect enter_as(sign_up("rival"), contest, "Café Crew").status() == 201
     (edge, hidden, gap) = (unseen(around, true), unseen(inside, false), unseen(between, true))
     for (name, status_as_read) in [
       ("{edge}{hidden}{gap}", 400),
@@ -197,8 +199,9 @@ test "a name is taken or blank just when it reads that way" (
       ("{edge}Caf{hidden}é{hidden}Crew", 201),
     ] {
       status = if name.chars.any(char => redirects.has(Int(char))) { 400 } else { status_as_read }
-      expect host.post("{contest}/teams", named(name)).status() == status
-      expect host.post("/contests", named(name)).status() == if status == 400 { 400 } else { 201 }
+      expect enter_as(host, contest, name).status() == status
+      expect host.post("/contests", name_body(name)).status()
+        == if status == 400 { 400 } else { 201 }
     }
   })
 }
@@ -207,9 +210,9 @@ test "of teams that enter at once under names that read alike, just one gets in"
   with_server(() => {
     contest = start_contest(sign_up("host"), nights: 2)
     clients = ["ann", "bo", "cy"].map(name => sign_up(name))
-    bodies = [`{"name":"red"}`, `{"name":"red\u200b"}`, `{"name":"r\u00aded"}`]
+    names = ["red", "red\u{200b}", "r\u{ad}ed"]
     statuses = simulate(only: [], () => tasks.map_index(3, at => {
-      clients[at].post("{contest}/teams", bodies[at]).status()
+      enter_as(clients[at], contest, names[at]).status()
     }))
 
     expect statuses.sorted() == [201, 409, 409]
@@ -256,21 +259,18 @@ test "teams whose saved names would now be refused play to the end" with scenari
     contest = start_contest(host, nights: 1)
     saved: List<Text> = ["Red", "Red\u{2800}", "\u{202e}deR"]
     teams = [0, 1, 2].map(at => sign_up("team{at}"))
-    for at, team in teams {
-      expect team.post("{contest}/teams", named(saved[at])).status() == 201
-    }
+    for at, team in teams { expect enter_as(team, contest, saved[at]).status() == 201 }
 
     kill()
     start(["RELEASE=this"])
 
-    expect host.post("{contest}/teams", named("\u{2800}")).status() == 400
+    expect enter_as(host, contest, "\u{2800}").status() == 400
     for team in teams + [new_team(contest, "Blue")] {
       expect choose(team, contest, "+++++++").status() == 200
     }
 
-    expect host.post("{contest}/nights/1/run", "").status() == 204
-    expect host.post("{contest}/production-day", "").status() == 204
-    results = json.decode<Results>(host.get("{contest}/results").body)
+    play_night(host, contest, 1, [])
+    results = finish_contest(host, contest)
     expect results.standings.map(row => "{row.team}").sorted() == (saved + ["Blue"]).sorted()
   })
 }

@@ -2,7 +2,10 @@ import json { Json }
 import server/scenarios { Reply }
 import ./designs { foldover, follow_up, one_at_a_time, screening }
 import ./fits { all_terms }
-import ./scenes { new_team, report_at, sign_up, start_contest, submit, team_after, with_server }
+import ./scenes {
+  finish_contest, new_team, play_night, report_at, sign_up, start_contest, submit, team_after,
+  with_server,
+}
 import ./warnings { Warning }
 
 test "a fit is made from just the report on its nights, during the contest and after it"
@@ -12,16 +15,15 @@ test "a fit is made from just the report on its nights, during the contest and a
     contest = start_contest(host, nights: 3)
     (red, blue) = (new_team(contest, "red"), new_team(contest, "blue"))
     for (night, plan) in [(1, screening), (2, foldover)] { _ = submit(red, contest, night, plan) }
-    for night in 1..=3 { _ = submit(blue, contest, night, one_at_a_time) }
-    _ = host.post("{contest}/nights/1/run", "")
+    play_night(host, contest, 1, [(blue, one_at_a_time)])
     first_morning = red.get("{contest}/fit")
-    for night in 2..=3 { _ = host.post("{contest}/nights/{night}/run", "") }
+    for night in 2..=3 { play_night(host, contest, night, [(blue, one_at_a_time)]) }
     expect red.get("{contest}/fit?night=1").body == first_morning.body
 
     both = red.get("{contest}/fit")
     expect both.json_at("nights") == "[1,2]" and both.int_at("trials") == 16
     expect both.int_at("trials_short") == 15 and both.int_at("spare_trials") == 1
-    expect host.post("{contest}/production-day", "").status() == 204
+    _ = finish_contest(host, contest)
     expect red.get("{contest}/fit").body == both.body
 
     picks = "term=warm_up&term=wheel_speed*feed_rate&term=feed_rate&term=warm_up"
@@ -123,8 +125,7 @@ test "a fit's suggestion doesn't become the team's choice" with scenarios {
     host = sign_up("host")
     contest = start_contest(host, nights: 1)
     red = new_team(contest, "red")
-    _ = submit(red, contest, 1, screening)
-    _ = host.post("{contest}/nights/1/run", "")
+    play_night(host, contest, 1, [(red, screening)])
     fitted = red.get("{contest}/fit?term=feed_rate")
     expect fitted.text_at("suggested_setup") == fitted.text_at("predictions.0.setup")
     expect red.get("{contest}/choice").status() == 404

@@ -5,34 +5,36 @@ import server/request_search
 import server/scenarios { TestClient, kill, start }
 import ./contests { ContestView }
 import ./production { Results }
-import ./scenes { choose, log_in, renew_password, sign_up, start_contest, submit, with_server }
-import ./trials { Measurement, Plan, Setup }
+import ./scenes {
+  choose, enter_as, log_in, play_nights, renew_password, report_at, sign_up, start_contest, submit,
+  with_server,
+}
+import ./trials { Plan, Setup }
 
-// Hosts and enters a contest, and plays its first night.
-fn begin_playing(owner: TestClient, name: Str, nights: Int) -> Text {
+// Returns a contest that the owner hosts and has entered, with a plan for each night and the first
+// one run. On the way it sends each route a request that works, for the tests below to copy.
+fn contest_under_way(owner: TestClient, name: Str, nights: Int) -> Text {
   contest = start_contest(owner, nights, name)
-  expect owner.post("{contest}/teams", json.object().put("name", name).finish()).status() == 201
-  for night in 1..=nights {
-    expect submit(owner, contest, night, "------- +++++++").status() == 200
-  }
-
-  expect owner.post("{contest}/nights/1/run", "").status() == 204
+  expect enter_as(owner, contest, name).status() == 201
+  plan = "------- +++++++"
+  for night in 2..=nights { expect submit(owner, contest, night, plan).status() == 200 }
+  play_nights(owner, contest, [owner], [plan])
   for page in ["plan", "report"] {
     expect owner.get("{contest}/nights/1/{page}").status() == 200
   }
 
   expect owner.get("{contest}/fit").status() == 200
-  expect owner.put("{contest}/choice", `{"setup":"+++++++"}`).status() == 200
+  expect choose(owner, contest, "+++++++").status() == 200
   contest
 }
 
 // A customer has one contest that's over, and one that's under way.
 fn set_up_customer(name: Str) -> Customer {
   (owner, spare) = (renew_password(sign_up(name)), log_in(name))
-  finished = begin_playing(owner, name, nights: 1)
+  finished = contest_under_way(owner, name, nights: 1)
   expect owner.post("{finished}/production-day", "").status() == 204
   expect owner.get("{finished}/results").status() == 200
-  _ = begin_playing(owner, name, nights: 2)
+  _ = contest_under_way(owner, name, nights: 2)
   Customer { people: [owner], leavers: [(spare, spare.new_request("POST", "/logout", ""))] }
 }
 
@@ -105,8 +107,7 @@ fn Model.apply(edit self, action: Action) -> Int {
 
 fn send(action: Action, contest: Str, host: TestClient, players: [TestClient]) -> Int {
   reply = match action {
-    :enter(player) =>
-      players[Int(player)].post("{contest}/teams", json.object().put("name", player.name).finish())
+    :enter(player) => enter_as(players[Int(player)], contest, player.name)
     :plan(player, night, plan) =>
       submit(players[Int(player)], contest, night, plan.map(setup => "{setup}").join(" "))
     :choose(player, setup) => choose(players[Int(player)], contest, "{setup}")
@@ -144,9 +145,8 @@ test "the server accepts, runs and scores just what a plain model does" (
     results = json.decode<Results>(host.get("{contest}/results").body)
     expect results.standings.size + results.unscored_teams.size == model.teams.size
     for player in model.teams {
-      report = players[Int(player)].get("{contest}/report")
-      expect json.decode<List<Measurement>>(report.json_at("measurements"))
-          .map(trial => trial.setup)
+      report = report_at(players[Int(player)], "{contest}/report")
+      expect report.measurements.map(trial => trial.setup)
         == [1, 2].flat_map(night => model.plans.get((player, night)) else [])
       expect results.standings.first_where(row => row.team == player.name)?.setup
         == model.choices.get(player)

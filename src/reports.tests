@@ -1,6 +1,9 @@
 import server/scenarios { Reply }
 import ./designs { foldover, mixed, screening }
-import ./scenes { new_team, report_at, sign_up, start_contest, submit, team_after, with_server }
+import ./scenes {
+  new_team, play_night, play_nights, report_at, sign_up, start_contest, submit, team_after,
+  with_server,
+}
 
 fn group_sizes(reply: Reply) -> List<Int> {
   warnings = json.decode<Report>(reply.body).analysis.warnings
@@ -12,13 +15,11 @@ test "a team's own foldover untangles its settings, and a rival's doesn't" with 
     host = sign_up("host")
     contest = start_contest(host, nights: 3)
     (red, blue) = (new_team(contest, "red"), new_team(contest, "blue"))
-    for team in [red, blue] { _ = submit(team, contest, 1, screening) }
-    _ = host.post("{contest}/nights/1/run", "")
+    play_nights(host, contest, [red, blue], [screening])
     first_morning = blue.get("{contest}/report")
     expect group_sizes(first_morning) == [4; 7]
 
-    _ = submit(red, contest, 2, foldover)
-    _ = host.post("{contest}/nights/2/run", "")
+    play_night(host, contest, 2, [(red, foldover)])
     expect group_sizes(red.get("{contest}/report")) == [3; 7]
     expect blue.get("{contest}/report").body == first_morning.body
   })
@@ -30,10 +31,7 @@ test "a report covers the nights that are asked for, each once" with scenarios {
     contest = start_contest(host, nights: 4)
     red = new_team(contest, "red")
     expect red.get("{contest}/report").json_at("nights") == "[]"
-    for night in 1..=3 {
-      _ = submit(red, contest, night, screening)
-      _ = host.post("{contest}/nights/{night}/run", "")
-    }
+    play_nights(host, contest, [red], [screening; 3])
 
     chosen = red.get("{contest}/report?night=3&night=1&night=3")
     expect chosen.json_at("nights") == "[1,3]" and chosen.int_at("measurements.size") == 16
@@ -51,7 +49,7 @@ test "a report is its nights' measurements, end to end in the order that they ra
       _ = submit(red, contest, night, plan)
     }
 
-    for night in 1..=4 { _ = host.post("{contest}/nights/{night}/run", "") }
+    for night in 1..=4 { play_night(host, contest, night, []) }
     by_night = [1, 2, 3, 4].map(night => report_at(red, "{contest}/nights/{night}/report"))
     expect by_night.map(found => found.measurements.size) == [8, 0, 2, 1]
 
@@ -111,8 +109,7 @@ test "effects and nights can be picked together" with scenarios {
     (red, contest) = team_after(host, [mixed])
     picks = "effect=feed_rate&effect=wheel_speed"
     first_morning = red.get("{contest}/report?{picks}")
-    _ = submit(red, contest, 2, screening)
-    _ = host.post("{contest}/nights/2/run", "")
+    play_night(host, contest, 2, [(red, screening)])
     expect red.get("{contest}/report?night=1&{picks}").body == first_morning.body
 
     // One night's report takes its night from the path alone.

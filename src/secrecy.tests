@@ -1,9 +1,9 @@
-import json
 import server/scenarios { TestClient, anonymous, served_routes }
 import server/two_worlds
 import ./designs { foldover, screening }
 import ./scenes {
-  choose, new_team, plan_body, renew_password, sign_up, start_contest, submit, with_server,
+  choose, enter_as, new_team, plan_body, play_night, renew_password, sign_up, start_contest, submit,
+  with_server,
 }
 
 // If this fails, give the new route a case in `Get`, so that the proofs cover it too.
@@ -60,9 +60,7 @@ fn play_up_to_production(cast: Cast) -> (Text, List<Text>) {
   id = created.text_at("id")
   var seen: List<Text> = [seen_in(created, id)]
   for team in [cast.red, cast.idle] {
-    seen.push(
-      seen_in(team.post("/contests/{id}/teams", json.object().put("name", team.name).finish()), id)
-    )
+    seen.push(seen_in(enter_as(team, "/contests/{id}", team.name), id))
   }
 
   routes = served_routes().filter(((_, route)) => route.contains(":id"))
@@ -122,7 +120,7 @@ test "neither a rival nor the host can tell what a team tried" with scenarios {
       () => submit(red, contest, 1, foldover),
       () => submit(red, contest, 1, "+++++++"),
     )
-    _ = host.post("{contest}/nights/1/run", "")
+    play_night(host, contest, 1, [])
   })
 }
 
@@ -141,6 +139,6 @@ test "until the production day, neither a rival nor the host can tell what a tea
       outsiders: [blue, host, anonymous()],
       () => choose(red, contest, "+++++++"),
     )
-    _ = host.post("{contest}/nights/1/run", "")
+    play_night(host, contest, 1, [])
   })
 }

@@ -6,12 +6,15 @@ import server/scenarios {
 }
 import ./designs { foldover, screening }
 import ./production { Results }
-import ./scenes { choose, log_in, new_team, sign_up, start_contest, submit, with_server }
-import ./trials { Measurement, Setup, all_setups }
+import ./scenes {
+  choose, enter_as, finish_contest, log_in, new_team, play_night, play_nights, report_at, sign_up,
+  start_contest, submit, with_server,
+}
+import ./trials { Setup, all_setups }
 
 fn trials_run(team: TestClient, contest: Str, night: Int) -> Text {
-  reported = team.get("{contest}/nights/{night}/report").json_at("measurements")
-  json.decode<List<Measurement>>(reported).map(trial => "{trial.setup}").join(" ")
+  report = report_at(team, "{contest}/nights/{night}/report")
+  report.measurements.map(trial => "{trial.setup}").join(" ")
 }
 
 test "each team's own plan runs in its order, and only on its night" with scenarios {
@@ -19,16 +22,15 @@ test "each team's own plan runs in its order, and only on its night" with scenar
     host = sign_up("host")
     contest = start_contest(host, nights: 2)
     (red, blue) = (new_team(contest, "red"), new_team(contest, "blue"))
-    _ = submit(red, contest, 1, "+++++++ ------- +++++++")
     _ = submit(red, contest, 2, screening)
     _ = submit(blue, contest, 2, foldover)
-    expect host.post("{contest}/nights/1/run", "").status() == 204
+    play_night(host, contest, 1, [(red, "+++++++ ------- +++++++")])
     expect trials_run(red, contest, 1) == "+++++++ ------- +++++++"
     expect trials_run(blue, contest, 1) == ""
     expect blue.get("{contest}/nights/2/report").status() == 404
     expect blue.get(contest).int_at("next_night") == 2
 
-    expect host.post("{contest}/nights/2/run", "").status() == 204
+    play_night(host, contest, 2, [])
     expect trials_run(red, contest, 2) == screening and trials_run(blue, contest, 2) == foldover
   })
 }
@@ -39,10 +41,9 @@ test "the same plan gets fresh noise on each night, and for each team" with scen
     host = sign_up("host")
     contest = start_contest(host, nights: 2)
     teams = [new_team(contest, "red"), new_team(contest, "blue")]
+    play_nights(host, contest, teams, [screening; 2])
     var runs = Set<Text>()
     for night in [1, 2] {
-      for team in teams { _ = submit(team, contest, night, screening) }
-      _ = host.post("{contest}/nights/{night}/run", "")
       for team in teams {
         runs.add(team.get("{contest}/nights/{night}/report").json_at("measurements"))
       }
@@ -106,12 +107,12 @@ test "the production day scores each team's last choice, and ends the contest" w
     contest = start_contest(host, nights: 1)
     (red, blue) = (new_team(contest, "red"), new_team(contest, "blue"))
     idle = new_team(contest, "idle")
-    _ = red.put("{contest}/choice", `{"setup":"-------"}`)
-    for team in [red, blue] { _ = team.put("{contest}/choice", `{"setup":"++-+--+"}`) }
+    _ = choose(red, contest, "-------")
+    for team in [red, blue] { _ = choose(team, contest, "++-+--+") }
     expect red.get("{contest}/choice").text_at("setup") == "++-+--+"
     expect idle.get("{contest}/choice").status() == 404
     expect host.post("{contest}/production-day", "").text_at("error") == "nights_left"
-    _ = host.post("{contest}/nights/1/run", "")
+    play_night(host, contest, 1, [])
     expect host.get("{contest}/results").status() == 404
     expect red.post("{contest}/production-day", "").status() == 403
     expect host.post("{contest}/production-day", "").status() == 204
@@ -122,8 +123,8 @@ test "the production day scores each team's last choice, and ends the contest" w
     expect results.unscored_teams == ["idle"]
     expect sign_up("stranger").get("{contest}/results").status() == 404
     too_late = [
-      idle.put("{contest}/choice", `{"setup":"-------"}`),
-      host.post("{contest}/teams", `{"name":"late"}`),
+      choose(idle, contest, "-------"),
+      enter_as(host, contest, "late"),
       host.post("{contest}/production-day", ""),
     ]
     expect too_late.all(reply => reply.text_at("error") == "contest_over")
@@ -142,7 +143,7 @@ fn predict(results: Results, setup: Setup, slot: Int) -> Int {
 }
 
 fn explains(results: Results, team: TestClient, contest: Str) -> Bool {
-  measured = json.decode<List<Measurement>>(team.get("{contest}/report").json_at("measurements"))
+  measured = report_at(team, "{contest}/report").measurements
   measured.all(trial => (trial.roughness - predict(results, trial.setup, trial.slot)).abs() <= 24)
 }
 
@@ -167,13 +168,8 @@ test "the grinder that's revealed explains every team's measurements" with scena
     host = sign_up("host")
     contest = start_contest(host, nights: 2)
     teams = [new_team(contest, "red"), new_team(contest, "blue")]
-    for at, plan in [screening, foldover] {
-      for team in teams { _ = submit(team, contest, at + 1, plan) }
-      _ = host.post("{contest}/nights/{at + 1}/run", "")
-    }
-
-    _ = host.post("{contest}/production-day", "")
-    results = json.decode<Results>(host.get("{contest}/results").body)
+    play_nights(host, contest, teams, [screening, foldover])
+    results = finish_contest(host, contest)
     expect all_setups().map(setup => predict(results, setup, 1)).min()
       == predict(results, results.best_setup, 1)
     for team in teams {
@@ -183,16 +179,16 @@ test "the grinder that's revealed explains every team's measurements" with scena
   })
 }
 
-// Plays a contest of one night, in which each team makes the choice that's beside its name.
-fn play_contest(host: TestClient, teams: [(Text, TestClient, Text?)]) -> Text {
+// Returns a contest that's ready for its production day. Each account has entered under the name
+// that's before it, and made the choice that's after it.
+fn contest_with_choices(host: TestClient, entries: [(Text, TestClient, Text?)]) -> Text {
   contest = start_contest(host, nights: 1)
-  for (name, team, choice) in teams {
-    _ = team.post("{contest}/teams", json.object().put("name", name).finish())
-    _ = submit(team, contest, 1, screening)
+  for (name, team, choice) in entries {
+    expect enter_as(team, contest, name).status() == 201
     if choice is some(signs) { expect choose(team, contest, signs).status() == 200 }
   }
 
-  _ = host.post("{contest}/nights/1/run", "")
+  play_nights(host, contest, entries.map(entry => entry.1), [screening])
   contest
 }
 
@@ -203,19 +199,19 @@ test "each team is scored on its own choice in that contest, on that contest's g
     (ann, bo, cy, di) = (sign_up("ann"), sign_up("bo"), sign_up("cy"), sign_up("di"))
 
     // The teams' names aren't in the order of their accounts, and both contests are open at once.
-    march = play_contest(host, [
+    march = contest_with_choices(host, [
       ("c", ann, "+++++++"),
       ("d", bo, none),
       ("a", cy, "-------"),
       ("b", di, "+-+-+-+"),
     ])
-    april = play_contest(host, [("a", ann, none), ("b", bo, "++--++-"), ("c", cy, "-+-+-+-")])
+    april =
+      contest_with_choices(host, [("a", ann, none), ("b", bo, "++--++-"), ("c", cy, "-+-+-+-")])
     for (contest, scored, unscored) in [
       (march, "a -------, b +-+-+-+, c +++++++", "d"),
       (april, "b ++--++-, c -+-+-+-", "a"),
     ] {
-      _ = host.post("{contest}/production-day", "")
-      results = json.decode<Results>(host.get("{contest}/results").body)
+      results = finish_contest(host, contest)
       expect results.standings.map(row => "{row.team} {row.setup}").sorted().join(", ") == scored
       expect results.unscored_teams == [unscored]
       expect explains(results, ann, contest)
