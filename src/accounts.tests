@@ -212,13 +212,7 @@ test "whatever fails, the password and the tokens change together or not at all"
   })
 }
 
-test "a script that logs in on each run doesn't sign out its teammates" with scenarios {
-  with_server(() => {
-    clients = [sign_up("red")] + List.filled_by(25, _ => scenes.log_in("red"))
-    expect clients.count(is_signed_in) == 26
-  })
-}
-
+// So a script that logs in on each run doesn't sign out its teammates.
 test "each of 1,000 logins lasts, and one more ends just the least recently used" with scenarios {
   set_time_limit(120s)
   with_server(() => {

@@ -6,8 +6,8 @@ import server/scenarios { TestClient, kill, start }
 import ./contests { ContestView }
 import ./production { Results }
 import ./scenes {
-  choose, enter_as, log_in, play_nights, renew_password, report_at, sign_up, start_contest, submit,
-  with_server,
+  choose, enter_as, log_in, play_nights, reach_password_route, report_at, sign_up, start_contest,
+  submit, with_server,
 }
 import ./trials { Plan, Setup }
 
@@ -30,7 +30,7 @@ fn contest_under_way(owner: TestClient, name: Str, nights: Int) -> Text {
 
 // A customer has one contest that's over, and one that's under way.
 fn set_up_customer(name: Str) -> Customer {
-  (owner, spare) = (renew_password(sign_up(name)), log_in(name))
+  (owner, spare) = (reach_password_route(sign_up(name)), log_in(name))
   finished = contest_under_way(owner, name, nights: 1)
   expect owner.post("{finished}/production-day", "").status() == 204
   expect owner.get("{finished}/results").status() == 200

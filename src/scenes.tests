@@ -16,8 +16,10 @@ pub fn log_in(name: Str) -> TestClient {
     .with_login(anonymous().post("/login", "name={name}&password={name}+password", :form))
 }
 
-// Sets the account's password to what it was, and returns its only login that's left.
-pub fn renew_password(client: TestClient) -> TestClient {
+// The tests that find routes by themselves can't guess a password, so they only try POST /password
+// if they've seen a request to it work. This sends one for them to copy. It sets the account's
+// password to what it was, and returns the only login that's left.
+pub fn reach_password_route(client: TestClient) -> TestClient {
   password = "{client.name}+password"
   changed = client.post("/password", "old_password={password}&new_password={password}", :form)
   as_user(client.name).with_login(changed)

@@ -2,8 +2,8 @@ import server/scenarios { TestClient, anonymous, served_routes }
 import server/two_worlds
 import ./designs { foldover, screening }
 import ./scenes {
-  choose, enter_as, new_team, plan_body, play_night, renew_password, sign_up, start_contest, submit,
-  with_server,
+  choose, enter_as, new_team, plan_body, play_night, reach_password_route, sign_up, start_contest,
+  submit, with_server,
 }
 
 // If this fails, give the new route a case in `Get`, so that the proofs cover it too.
@@ -110,9 +110,9 @@ test "until the production day, only your own measurements tell one grinder from
 test "neither a rival nor the host can tell what a team tried" with scenarios {
   set_time_limit(120s)
   two_worlds.run(with_server, worlds => {
-    host = renew_password(sign_up("host"))
+    host = reach_password_route(sign_up("host"))
     contest = start_contest(host, nights: 2)
-    (red, blue) = (new_team(contest, "red"), renew_password(new_team(contest, "blue")))
+    (red, blue) = (new_team(contest, "red"), reach_password_route(new_team(contest, "blue")))
     _ = submit(blue, contest, 1, screening)
     _ = worlds.secretly_either(
       owner: red,
@@ -130,9 +130,9 @@ test "until the production day, neither a rival nor the host can tell what a tea
 
   // The results are meant to show each team's choice.
   two_worlds.run(with_server, except: ["POST /contests/:id/production-day"], worlds => {
-    host = renew_password(sign_up("host"))
+    host = reach_password_route(sign_up("host"))
     contest = start_contest(host, nights: 2)
-    (red, blue) = (new_team(contest, "red"), renew_password(new_team(contest, "blue")))
+    (red, blue) = (new_team(contest, "red"), reach_password_route(new_team(contest, "blue")))
     _ = choose(blue, contest, "+++++++")
     _ = worlds.secretly(
       owner: red,
