@@ -4,6 +4,7 @@ import server/access_test { Customer }
 import server/request_search
 import server/scenarios { TestClient, kill, start }
 import ./contests { ContestView }
+import ./designs { foldover, screening, setups }
 import ./production { Results }
 import ./scenes {
   choose, enter_as, log_in, play_nights, reach_password_route, report_at, sign_up, start_contest,
@@ -127,15 +128,27 @@ fn send(action: Action, contest: Str, host: TestClient, players: [TestClient]) -
 test "the server accepts, runs and scores just what a plain model does" (
   early: Actions,
   late: Actions,
+  plan: Plan,
 ) with scenarios {
   set_time_limit(120s)
+
+  // A short run may draw no action that saves a plan, so each input is also tried after these. They
+  // replace a plan, plan ahead, and are refused for want of a team and of a night.
+  planning: List<Action> = [
+    :plan(:red, 1, setups(screening)),
+    :plan(:red, 1, plan),
+    :plan(:red, 2, setups(foldover)),
+    :plan(:blue, 1, plan),
+    :plan(:red, 3, plan),
+  ]
+  opening = [Action.enter(:red)] + each(planning, [])
   with_server(() => {
     host = sign_up("host")
     contest = start_contest(host, nights: 2)
     players = Player.all.map(player => sign_up(player.name))
     var model = Model {}
-    ending: List<Action> = [:run(1), :run(2), :production_day]
-    for action in [Action.enter(:red)] + early + ending + late {
+    ending: List<Action> = [:run(1), :plan(:red, 1, plan), :run(2), :production_day]
+    for action in opening + early + ending + late {
       expect send(action, contest, host, players) == model.apply(action)
       shown = json.decode<ContestView>(host.get(contest).body)
       expect shown.next_night == [1, 2].get(model.nights_run) and shown.is_over == model.is_over
