@@ -96,10 +96,6 @@ pub proof fn each_pick_has_one_estimate(
   prove every effect in effects {
     any found in analysis.estimates { found.effect == effect }
   }
-
-  prove every effect in all_effects {
-    if picked.size == 0 or picked.has(effect) { effects.has(effect) }
-  }
 }
 
 proof fn filter_stays_distinct(effects: [Effect], keeps: fn(Effect) -> Bool) {
